@@ -1,0 +1,102 @@
+// Lays a theory over a tally, and measures how well they agree.
+import ./calendar { Day, day_count }
+import ./tally { Count, Tally }
+import ./theory { Theory }
+
+// A village has about one unrelated case a week. Without this, a single stray case would rule out
+// every theory that didn't reach it.
+pub const stray_cases_a_day = 0.15
+
+// `room` is the most cases that the theory could give on this day, allowing for chance.
+pub data DayFit { key day: Day, count: Count, first_wave: F64, second_wave: F64, room: Size }
+
+// `misfit` is the Poisson deviance, in whole points. Lower is better.
+pub data Fit { days: List<DayFit>, misfit: Size }
+
+pub fn DayFit.expected(self) -> F64 { @first_wave + @second_wave }
+
+pub fn DayFit.explained(self) -> Size { min(@count.known_cases(), @room) }
+
+pub fn DayFit.unexplained(self) -> Size {
+  claim result + @explained() == @count.known_cases()
+
+  max(@count.known_cases() - @room, 0)
+}
+
+pub fn DayFit.misfit(self) -> F64 {
+  // A missing day is evidence of nothing, whatever was expected on it.
+  claim if @count is :missing { result == 0.0 }
+
+  :counted(cases) = @count else return 0.0
+  (seen, expected) = (F64(cases), @expected() + stray_cases_a_day)
+  surprise = if cases == 0 { 0.0 } else { seen * (seen / expected).ln() }
+  2.0 * (surprise + expected - seen)
+}
+
+pub fn Fit.new(tally: Tally, theory: Theory) -> Fit {
+  claim result.days.size == day_count
+  claim every day in 0..day_count {
+    result.days[day].day == day and result.days[day].count == tally.counts[day]
+  }
+
+  // No illness is explained unless it began after the exposure did.
+  claim every fitted in result.days {
+    if fitted.day <= theory.exposure.first { fitted.expected() == 0.0 and fitted.explained() == 0 }
+  }
+
+  waves = theory.waves(likeliest_size(tally, theory))
+  var days = List<DayFit>()
+  for day, count in tally.counts {
+    (first_wave, second_wave) = (waves.first[day], waves.second[day])
+    days.push(DayFit {
+      day,
+      count,
+      first_wave,
+      second_wave,
+      room: room_for(first_wave + second_wave),
+    })
+  }
+
+  Fit { misfit: whole(days.sum(fitted => fitted.misfit())), days }
+}
+
+pub fn Fit.explained(self) -> Int { @days.sum(fitted => fitted.explained()) }
+
+pub fn Fit.unexplained(self) -> Int { @days.sum(fitted => fitted.unexplained()) }
+
+// Chance alone costs the true theory about a point for each day that was counted, so a fit is
+// close if it's not far above that.
+pub fn close_fit_limit(tally: Tally) -> Size { tally.counted_days() * 3 / 2 }
+
+// Two standard deviations above what's expected, which chance passes on about one day in forty.
+fn room_for(expected: F64) -> Size {
+  if expected <= 0.0 { return 0 }
+  whole(expected + 2.0 * expected.sqrt())
+}
+
+fn whole(number: F64) -> Size { number.round().to_int_clamped(0, 1 << 48) }
+
+// Finds the size of first wave that makes the counted days most likely, by halving. It's at most
+// twice the tally, or a theory could hide thousands of cases in the missing days.
+fn likeliest_size(tally: Tally, theory: Theory) -> F64 {
+  waves = theory.waves(1.0)
+  shares = List.filled_by(day_count, day => waves.first[day] + waves.second[day])
+  var low = 0.0, high = 2.0 * F64(tally.total())
+  for _ in 0..20 {
+    middle = (low + high) / 2.0
+    if is_too_small(middle, shares, tally) { low = middle } else { high = middle }
+  }
+
+  low
+}
+
+// Whether the log of the likelihood is still rising at this size.
+fn is_too_small(size: F64, shares: [F64], tally: Tally) -> Bool {
+  var slope = 0.0
+  for day, share in shares {
+    :counted(cases) = tally.counts[day] else continue
+    slope += share * (F64(cases) / (size * share + stray_cases_a_day) - 1.0)
+  }
+
+  slope > 0.0
+}
