@@ -8,6 +8,11 @@ const weekdays: List<Text> = ["Mon", "Tue", "Wed", "Thu", "Fri", "Sat", "Sun"]
 // Days count from 0, so day 0 is 1 March.
 pub type Day = Int where 0 <= it <= last_day
 
+pub type Occasion = feast | market | wedding | games | meeting
+
+// A village has at most one gathering on a day.
+pub data Gathering { name: Text, key day: Day, occasion: Occasion }
+
 pub fn march(date: Int) -> Day {
   require 1 <= date <= day_count
 
