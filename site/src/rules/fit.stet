@@ -64,9 +64,9 @@ pub fn Fit.explained(self) -> Int { @days.sum(fitted => fitted.explained()) }
 
 pub fn Fit.unexplained(self) -> Int { @days.sum(fitted => fitted.unexplained()) }
 
-// Chance alone costs the true theory about a point for each day that was counted, so a fit is
+// Chance alone costs the true theory up to about a point for each day that was counted, so a fit is
 // close if it's not far above that.
-pub fn close_fit_limit(tally: Tally) -> Size { tally.counted_days() * 3 / 2 }
+pub fn close_fit_limit(tally: Tally) -> Size { tally.counted_days() * 5 / 4 }
 
 // Two standard deviations above what's expected, which chance passes on about one day in forty.
 fn room_for(expected: F64) -> Size {
@@ -76,12 +76,14 @@ fn room_for(expected: F64) -> Size {
 
 fn whole(number: F64) -> Size { number.round().to_int_clamped(0, 1 << 48) }
 
-// Finds the size of first wave that makes the counted days most likely, by halving. It's at most
-// twice the tally, or a theory could hide thousands of cases in the missing days.
+// Finds the size of first wave that makes the counted days most likely, by halving. It's at least a
+// third of the tally, or a curve that missed the cases would shrink to nothing and couldn't be
+// seen. It's at most twice the tally, or a theory could hide thousands of cases in the missing
+// days.
 fn likeliest_size(tally: Tally, theory: Theory) -> F64 {
   waves = theory.waves(1.0)
   shares = List.filled_by(day_count, day => waves.first[day] + waves.second[day])
-  var low = 0.0, high = 2.0 * F64(tally.total())
+  var low = F64(tally.total()) / 3.0, high = 2.0 * F64(tally.total())
   for _ in 0..20 {
     middle = (low + high) / 2.0
     if is_too_small(middle, shares, tally) { low = middle } else { high = middle }

@@ -49,11 +49,17 @@ test "a theory can't put more than twice the tally in its first wave" {
   expect fit.days.sum(fitted => fitted.expected()).is_near(14.0, 0.001)
 }
 
+test "a curve that misses every case still holds a third of the tally" {
+  fit = Fit(tally_from(20, [12]), feast)
+  expect fit.days.sum(fitted => fitted.expected()).is_near(4.0, 0.001)
+  expect fit.unexplained() == 12
+}
+
 test "an empty tally expects nothing" (theory: Theory, skipped: List<Day>) {
   expect Fit(Tally([], skipped), theory).days.all(fitted => fitted.expected() == 0.0)
 }
 
 test "missing days tighten the limit for a close fit" {
-  expect close_fit_limit(Tally([], [])) == 42
-  expect close_fit_limit(Tally([], [1, 2, 3, 4])) == 36
+  expect close_fit_limit(Tally([], [])) == 35
+  expect close_fit_limit(Tally([], [1, 2, 3, 4])) == 30
 }

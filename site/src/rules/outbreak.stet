@@ -23,7 +23,12 @@ data Patient { family: Text, onset: Int }
 fn names(text: Str) -> List<Text> { text.words().list().map(word => Text(word)) }
 
 // Anyone who falls ill on a skipped day, or after the calendar ends, is never reported.
-pub fn write_notebook(truth: Theory, size: Size, skipped: [Day], seed: Int) -> List<Report> {
+pub fn write_notebook(
+  truth: Theory,
+  size: Size,
+  seed: Int = 0,
+  skipped: [Day] = [],
+) -> List<Report> {
   var rng = random.new(seed), reports = List<Report>()
   for patient in fall_ill(truth, size, edit rng) {
     day = visited_day(patient.onset, skipped) else continue

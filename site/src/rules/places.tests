@@ -1,0 +1,38 @@
+import ./fit { Fit, close_fit_limit }
+import ./tally { Tally }
+
+fn suspects(village: Village) -> List<Text> { village.fair_suspects().map(it => it.name) }
+
+test "each village's tally supports the lesson that it's meant to teach" {
+  expect suspects(alder_ford()) == ["Wedding"]
+  expect suspects(kiln_hill()) == ["Naming feast"]
+  expect suspects(reed_crossing()) == ["Cattle market"]
+  expect suspects(two_bridges()) == ["Bridge feast", "Saturday market"]
+  expect suspects(stony_field()) == [] and stony_field().source() is none
+}
+
+test "nothing fits Kiln Hill without household spread" {
+  var village = kiln_hill()
+  village.truth.has_spread = false
+  expect suspects(village) == []
+}
+
+test "Reed Crossing's source is missed if its missing days are taken for zeros" {
+  expect suspects(Village { ..reed_crossing(), skipped: [] }) == []
+}
+
+test "gatherings are in order, on days of their own" (place: Place) {
+  days = place.village().gatherings.map(it => it.day)
+  for i in 1..days.size { expect days[i - 1] < days[i] }
+}
+
+test "the true theory is a close fit in at least 95 outbreaks of 100" {
+  truth = Place.all[each(0..5)].village().truth
+  var close = 0
+  for seed in 0..100 {
+    tally = Tally(write_notebook(truth, 30, seed: seed), [])
+    if Fit(tally, truth).misfit <= close_fit_limit(tally) { close += 1 }
+  }
+
+  expect close >= 95
+}
