@@ -1,4 +1,5 @@
 import ./casebook
+import ./views/curve_editor { CurveEditor }
 import ./views/tally_chart { Legend, TallyChart }
 
 view Page() {
@@ -13,6 +14,11 @@ view Page() {
         <Legend has_spread={casebook.guess.has_spread}/>
       </header>
       <TallyChart fit={casebook.fitted}/>
+      <CurveEditor
+        part={:exposure}
+        curve={casebook.guess.exposure}
+        on.change={casebook.set_curve(:exposure, value)}
+      />
     </section>
   </main>
 }

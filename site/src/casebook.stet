@@ -3,7 +3,7 @@ import ./rules/calendar { march }
 import ./rules/curve { Curve }
 import ./rules/fit { Fit }
 import ./rules/places { Place }
-import ./rules/theory { Theory }
+import ./rules/theory { Part, Theory }
 
 // This is wrong for every village, so there's always something to drag.
 const first_guess = Theory {
@@ -17,3 +17,11 @@ pub var guess = first_guess
 pub live village = @place.village()
 pub live tally = @village.tally()
 pub live fitted = Fit(@tally, @guess)
+
+pub fn set_curve(part: Part, curve: Curve) {
+  match part {
+    :exposure => @guess.exposure = curve
+    :incubation => @guess.incubation = curve
+    :gap => @guess.gap = curve
+  }
+}

@@ -26,6 +26,13 @@ pub data Theory {
 
 Theory is Json
 
+// The three curves of a theory.
+pub table Part | label: Str      | span: Span {
+  exposure     | "Exposure"      | exposure_span
+  incubation   | "Incubation"    | delay_span
+  gap          | "Household gap" | delay_span
+}
+
 // The cases expected on each day, from the exposure itself and from spread at home.
 pub data Waves { first: List<F64>, second: List<F64> }
 

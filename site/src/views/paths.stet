@@ -1,7 +1,16 @@
 // The outlines that the charts draw. One unit across is a day, and y counts up from the ground.
+import ../rules/curve { Curve }
 
 // Less than this is too little to see, and is drawn as none.
 const least_visible = 0.005
+
+// This is exactly the shape of `Curve.height`.
+pub fn hump_path(curve: Curve) -> Text {
+  top = Knot { x: F64(curve.peak) + 0.5, y: 1.0 }
+  rise = segment(on_ground(curve.first), top)
+  fall = segment(top, on_ground(curve.last + 1))
+  "M{curve.first},0 {rise}{fall.trim()}"
+}
 
 // A smooth line through the middle of each day. It never overshoots a value, and it leaves the
 // ground at the edge of a day, so a day that expects nothing has nothing drawn over it.
