@@ -1,5 +1,6 @@
 import ./casebook
 import ./views/curve_editor { CurveEditor }
+import ./views/delays { IncubationPanel, SpreadPanel }
 import ./views/tally_chart { Legend, TallyChart }
 
 view Page() {
@@ -20,5 +21,6 @@ view Page() {
         on.change={casebook.set_curve(:exposure, value)}
       />
     </section>
+    <div class="delays"><IncubationPanel/><SpreadPanel/></div>
   </main>
 }

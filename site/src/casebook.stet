@@ -3,7 +3,7 @@ import ./rules/calendar { march }
 import ./rules/curve { Curve }
 import ./rules/fit { Fit }
 import ./rules/places { Place }
-import ./rules/theory { Part, Theory }
+import ./rules/theory { Part, SpreadRate, Theory }
 
 // This is wrong for every village, so there's always something to drag.
 const first_guess = Theory {
@@ -25,3 +25,7 @@ pub fn set_curve(part: Part, curve: Curve) {
     :gap => @guess.gap = curve
   }
 }
+
+pub fn set_spread(has_spread: Bool) { @guess.has_spread = has_spread }
+
+pub fn set_spread_rate(rate: SpreadRate) { @guess.spread_rate = rate }
