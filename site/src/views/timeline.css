@@ -1,0 +1,49 @@
+section { container-type: inline-size }
+
+.score { display: flex; flex-wrap: wrap; gap: 0.4rem; font-size: 0.85rem }
+.score span { padding: 0.15rem 0.7rem; border-radius: 1rem; background: var(--secondary) }
+.score .left-over { background: var(--destructive-soft); color: var(--destructive) }
+.score .close { background: var(--success-soft); color: var(--success) }
+
+.dates { display: flex; padding-top: 0.25rem; font-size: 0.74rem; line-height: 1.15 }
+.dates span { display: grid; flex: 1 1 0; justify-content: center; min-width: 0; text-align: center }
+.dates small { color: var(--muted-foreground); font-size: 0.62rem }
+.weekend { background: var(--secondary) }
+
+.gatherings { position: relative; height: 3.9rem }
+
+.pin {
+  position: absolute;
+  top: 50%;
+  display: grid;
+  place-items: center;
+  width: 1.7rem;
+  height: 1.7rem;
+  min-height: 0;
+  padding: 0;
+  border: 1px solid var(--input);
+  border-radius: 50%;
+  background: var(--card);
+  translate: -50% -50%;
+}
+
+.pin:hover { border-color: var(--exposure); color: var(--exposure) }
+.pin.exposed { border-color: var(--exposure); background: var(--exposure); color: var(--card) }
+
+/* Names go above and below by turns, so that neighbors don't collide. */
+.pin span { position: absolute; top: 100%; color: var(--foreground); font-size: 0.72rem; white-space: nowrap }
+.pin:nth-child(even) span { top: auto; bottom: 100% }
+
+footer { display: flex; flex-wrap: wrap; align-items: baseline; gap: 0 0.7rem; margin-top: 0.6rem }
+footer :is(h2, b) { color: var(--exposure) }
+.window { flex: 1 1 auto }
+
+@container (max-width: 34rem) {
+  .score { margin-bottom: 0.4rem }
+  .dates span:nth-child(even) { color: transparent }
+  .dates small { font-size: 0.55rem }
+  .gatherings { height: 5.2rem }
+  .pin { top: calc(50% + 0.75rem); width: 1.5rem; height: 1.5rem }
+  .pin:nth-child(even) { top: calc(50% - 0.75rem) }
+  .pin span { font-size: 0.62rem }
+}

@@ -1,0 +1,77 @@
+// The tally, the calendar and the exposure window, one above another on the same days.
+import ../casebook
+import ../rules/calendar { Gathering, date_of, day_count, day_name, weekday_of }
+import ../rules/curve { Curve }
+import ../rules/fit { close_fit_limit }
+import ./curve_editor { CurveEditor }
+import ./occasion_icon { OccasionIcon }
+import ./tally_chart { Legend, TallyChart }
+
+pub view Timeline() {
+  live exposure = casebook.guess.exposure
+
+  <section class="panel">
+    <header>
+      <h2>"{casebook.tally.total()} people fell ill"</h2>
+      <Score/>
+    </header>
+    <Legend has_spread={casebook.guess.has_spread}/>
+    <TallyChart fit={casebook.fitted}/>
+    <div class="dates" aria-hidden="true">
+      for day in 0..day_count {
+        <span class.weekend={day % 7 >= 5}>
+          "{date_of(day)}"<small>{weekday_of(day)[..1]}</small>
+        </span>
+      }
+    </div>
+    <div class="gatherings">
+      for gathering in casebook.village.gatherings { <Pin gathering={gathering}/> }
+    </div>
+    <CurveEditor
+      part={:exposure}
+      curve={@exposure}
+      on.change={casebook.set_curve(:exposure, value)}
+    />
+    <footer>
+      <h2>"Exposure"</h2>
+      <p class="hint window">"People caught it " <b>{window_words(@exposure)}</b> "."</p>
+      <p class="hint advice">"Drag a curve to slide it, or its dots to reshape it."</p>
+    </footer>
+  </section>
+}
+
+view Score() {
+  live is_close = casebook.fitted.misfit <= close_fit_limit(casebook.tally)
+
+  <div class="score" role="status">
+    <span class.left-over={casebook.fitted.unexplained() > 0}>
+      <b>"{casebook.fitted.unexplained()}"</b> " unexplained"
+    </span>
+    <span class.close={@is_close}>
+      "Misfit " <b>"{casebook.fitted.misfit}"</b>
+      if @is_close {
+        ", a close fit"
+      } else {
+        ", aim for {close_fit_limit(casebook.tally)} or less"
+      }
+    </span>
+  </div>
+}
+
+view Pin(gathering: Gathering) {
+  <button
+    class="plain pin"
+    class.exposed={casebook.guess.exposure.first <= gathering.day <= casebook.guess.exposure.last}
+    style.left="{(F64(gathering.day) + 0.5) * 100.0 / F64(day_count)}%"
+    aria-label="{gathering.name}, {day_name(gathering.day)}"
+    on.click={casebook.set_curve(:exposure, Curve.on(gathering.day))}
+  >
+    <OccasionIcon occasion={gathering.occasion}/>
+    <span>{gathering.name}</span>
+  </button>
+}
+
+fn window_words(curve: Curve) -> Text {
+  if curve.first == curve.last { return "on {day_name(curve.peak)}" }
+  "from {date_of(curve.first)} to {date_of(curve.last)} March"
+}

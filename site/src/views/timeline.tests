@@ -1,0 +1,24 @@
+import test_tabs { css, open_tab }
+
+with test_tabs
+
+test "a gathering on the calendar takes the exposure to its day" {
+  tab = open_tab("/")
+  expect tab.is_visible("People caught it from 15 to 18 March.")
+  tab.click("Wedding, Sun 7 March")
+  expect tab.is_visible("People caught it on Sun 7 March.")
+  expect tab.texts(css(".pin.exposed")) == ["Wedding"]
+}
+
+test "the right theory leaves only the strays unexplained" {
+  tab = open_tab("/")
+  tab.click("Wedding, Sun 7 March")
+  tab.type("Incubation from the handbook", "Campylobacter")
+  expect tab.texts(css(".score span")) == ["3 unexplained", "Misfit 15, a close fit"]
+  for date in [6, 16, 17] {
+    expect tab.count(css(".days li:nth-child({date}) .unexplained")) == 1
+  }
+
+  expect tab.name_of(css(".days li:nth-child(10)"))
+    == "Wed 10 March: 13 fell ill, 13.3 expected, 0 unexplained"
+}
