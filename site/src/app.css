@@ -12,3 +12,8 @@ h1 { font-size: 1.75rem }
 .story { font: 1.12rem / 1.35 var(--font-heading) }
 
 .delays { display: grid; grid-template-columns: repeat(auto-fit, minmax(min(19rem, 100%), 1fr)); gap: 0.8rem }
+.desk, .curves { display: grid; grid-template-columns: minmax(0, 1fr); gap: 0.8rem }
+
+@media (min-width: 64rem) {
+  .desk { grid-template-columns: minmax(0, 1fr) 22rem }
+}

@@ -1,6 +1,7 @@
 import widgets/tooltips
 import ./casebook
 import ./views/delays { IncubationPanel, SpreadPanel }
+import ./views/suspects { SuspectsPanel }
 import ./views/timeline { Timeline }
 
 view Page() {
@@ -9,8 +10,13 @@ view Page() {
       <h1>"When the Illness Began"</h1>
     </header>
     <p class="story">{casebook.village.story}</p>
-    <Timeline/>
-    <div class="delays"><IncubationPanel/><SpreadPanel/></div>
+    <div class="desk">
+      <div class="curves">
+        <Timeline/>
+        <div class="delays"><IncubationPanel/><SpreadPanel/></div>
+      </div>
+      <SuspectsPanel/>
+    </div>
     <tooltips.Tooltips/>
   </main>
 }

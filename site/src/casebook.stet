@@ -3,6 +3,7 @@ import ./rules/calendar { march }
 import ./rules/curve { Curve }
 import ./rules/fit { Fit }
 import ./rules/places { Place }
+import ./rules/ranking { rank }
 import ./rules/theory { Part, SpreadRate, Theory }
 
 // This is wrong for every village, so there's always something to drag.
@@ -17,6 +18,7 @@ pub var guess = first_guess
 pub live village = @place.village()
 pub live tally = @village.tally()
 pub live fitted = Fit(@tally, @guess)
+pub live candidates = rank(@tally, @guess, @village.gatherings)
 
 pub fn set_curve(part: Part, curve: Curve) {
   match part {

@@ -25,6 +25,13 @@ pub fn weekday_of(day: Day) -> Text { weekdays[day % 7] }
 
 pub fn day_name(day: Day) -> Text { "{weekday_of(day)} {date_of(day)} March" }
 
+// Such as "Wedding, Council and Boat race".
+pub fn names_of(gatherings: [Gathering]) -> Text {
+  var names = gatherings.map(gathering => gathering.name)
+  last = names.pop() else return ""
+  if names.is_empty() { last } else { "{names.join(", ")} and {last}" }
+}
+
 expect day_name(0) == "Mon 1 March"
 expect day_name(march(13)) == "Sat 13 March"
 expect day_name(last_day) == "Sun 28 March"

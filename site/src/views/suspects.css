@@ -1,0 +1,34 @@
+section { display: flex; flex-direction: column; gap: 0.5rem }
+
+.verdict {
+  align-content: center;
+  min-height: 3.6rem;
+  padding: 0.45rem 0.75rem;
+  border-radius: 8px;
+  background: var(--secondary);
+  font-size: 0.9rem;
+}
+
+.verdict.one { background: var(--success-soft); color: var(--success) }
+.verdict.several { background: var(--warning-soft); color: var(--warning) }
+
+.ranking { flex: 1; margin: 0 -0.55rem; padding: 0; list-style: none }
+.ranking li { margin: 0 }
+
+.candidate { display: block; width: 100%; padding: 0.45rem 0.55rem; border-radius: 8px; text-align: start }
+.candidate:hover { background: var(--muted) }
+
+.candidate[aria-pressed="true"] {
+  background: color-mix(in srgb, var(--exposure) 8%, transparent);
+  box-shadow: inset 0 0 0 1.5px var(--exposure);
+}
+
+.line { display: flex; align-items: center; justify-content: space-between; gap: 0.5rem }
+.name { display: flex; align-items: center; gap: 0.4rem }
+.candidate .hint { font-size: 0.76rem; line-height: 1.35 }
+.misfit { white-space: nowrap }
+.early, .similar { display: block }
+.candidate .similar { color: var(--warning) }
+
+.bar { display: flex; height: 5px; margin-block: 0.25rem; border-radius: 3px; background: var(--accent) }
+.bar i { border-radius: inherit; background: var(--first-wave); transition: width 0.2s }

@@ -1,0 +1,36 @@
+import test_tabs { css, open_tab }
+
+with test_tabs
+
+// The figures in these tests were worked out separately from the page's code.
+test "with the right incubation, the wedding fits best" {
+  tab = open_tab("/")
+  tab.type("Incubation from the handbook", "Campylobacter")
+  expect tab.texts(css(".verdict"))
+    == ["Wedding fits best, if your incubation and spread are right."]
+  expect tab.texts(css(".ranking .name"))
+    == ["Wedding", "Tuesday market", "School sports", "Council", "Harvest feast"]
+  expect tab.texts(css(".ranking .badge"))
+    == ["Best fit", "Poor fit", "Poor fit", "Poor fit", "Explains none"]
+  expect tab.texts(css(".misfit")) == [15, 144, 242, 245, 254].map(points => "misfit {points}")
+  expect tab.texts(css(".reach"))[..2]
+    == ["Sun 7 March · could explain 34 of 37", "Tue 9 March · could explain 12 of 37"]
+  expect tab.texts(css(".early")) == [1, 2, 34, 37].map(ill => "{ill} already ill by that day")
+  expect tab.texts(css(".similar"))
+    == ["Unresolved against Council", "Unresolved against School sports"]
+}
+
+test "the ranking follows the incubation curve" {
+  tab = open_tab("/")
+  expect tab.texts(css(".verdict b")) == ["No gathering fits"]
+  tab.type("Incubation from the handbook", "Campylobacter")
+  for _ in 0..4 { tab.press_in("Incubation: whole curve", "right") }
+  expect tab.texts(css(".verdict b")) == ["Council fits best,"]
+}
+
+test "a row tries its gathering as the exposure" {
+  tab = open_tab("/")
+  tab.click(css(".candidate", showing: "Tue 9 March"))
+  expect tab.is_visible("People caught it on Tue 9 March.")
+  expect tab.texts(css("[aria-pressed=true] .name")) == ["Tuesday market"]
+}
