@@ -17,6 +17,8 @@
 }
 
 body { background: var(--paper) }
+h1, h2, h3, p { margin: 0 }
+h2 { font-family: var(--font-heading); letter-spacing: 0 }
 
 .panel {
   min-width: 0;
@@ -36,7 +38,7 @@ body { background: var(--paper) }
   min-height: 2rem;
 }
 
-.panel h2 { font-size: 1.2rem }
+.panel h2 { font-size: 1.25rem }
 
 .hint { color: var(--muted-foreground); font-size: 0.82rem }
 

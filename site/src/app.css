@@ -1,18 +1,17 @@
-main {
-  display: grid;
-  grid-template-columns: minmax(0, 1fr);
-  gap: 0.8rem;
-  max-width: 88rem;
-  margin-inline: auto;
-  padding: 0.9rem clamp(0.6rem, 2vw, 1.75rem) 2rem;
-}
+main { max-width: 88rem; margin-inline: auto; padding: 0.7rem clamp(0.6rem, 2vw, 1.75rem) 2rem }
+main, .desk, .curves, .delays { display: grid; grid-template-columns: minmax(0, 1fr); gap: 0.8rem }
 
-h1 { font-size: 1.75rem }
+.masthead { display: flex; flex-wrap: wrap; align-items: center; gap: 0.2rem 1rem }
+.masthead h1 { flex: 1 1 auto; font-size: clamp(1.4rem, 5vw, 1.85rem) }
+.masthead :global([role="tablist"]) { max-width: 100%; margin: 0 }
 
-.story { font: 1.12rem / 1.35 var(--font-heading) }
+.desk { margin: 0; padding: 0 }
+.delays { grid-template-columns: repeat(auto-fit, minmax(min(18rem, 100%), 1fr)) }
+.story { font: 1.12rem / 1.3 var(--font-heading) }
 
-.delays { display: grid; grid-template-columns: repeat(auto-fit, minmax(min(19rem, 100%), 1fr)); gap: 0.8rem }
-.desk, .curves { display: grid; grid-template-columns: minmax(0, 1fr); gap: 0.8rem }
+.clinic { display: flex; align-items: center; gap: 0.6rem; font-size: 0.86rem; line-height: 1.35 }
+.clinic b { color: var(--incubation) }
+.clinic :global(svg) { flex: none; width: 1.6rem; height: 1.6rem; color: var(--incubation) }
 
 @media (min-width: 64rem) {
   .desk { grid-template-columns: minmax(0, 1fr) 22rem }

@@ -1,22 +1,54 @@
+import icons { Icon }
+import widgets/tabs
+import widgets/toasts
 import widgets/tooltips
 import ./casebook
-import ./views/delays { IncubationPanel, SpreadPanel }
+import ./rules/places { Place }
+import ./views/delays { IncubationPanel, SpreadPanel, delay_words }
 import ./views/suspects { SuspectsPanel }
 import ./views/timeline { Timeline }
 
 view Page() {
   <main>
-    <header class="masthead">
-      <h1>"When the Illness Began"</h1>
-    </header>
-    <p class="story">{casebook.village.story}</p>
-    <div class="desk">
-      <div class="curves">
+    <Masthead/>
+    <tabs.Panel id="villages" class="desk">
+      <Briefing/>
+      <div class="curves" key={casebook.place}>
         <Timeline/>
         <div class="delays"><IncubationPanel/><SpreadPanel/></div>
       </div>
       <SuspectsPanel/>
-    </div>
+    </tabs.Panel>
     <tooltips.Tooltips/>
+    <toasts.ToastList/>
   </main>
+}
+
+view Masthead() {
+  <header class="masthead">
+    <h1>"When the Illness Began"</h1>
+    <tabs.Tabs
+      id="villages"
+      aria-label="Villages"
+      items={Place.all}
+      selected={casebook.place}
+      on.select={casebook.open(value)}
+    >
+      view label(place) { {place.title} }
+    </tabs.Tabs>
+  </header>
+}
+
+view Briefing() {
+  live illness = casebook.village.illness
+
+  <p class="story">{casebook.village.story}</p>
+  <p class="clinic">
+    <Icon name={icons.stethoscope}/>
+    <span>
+      "The clinic suspects "
+      <b>{@illness.label}</b>
+      ", which takes {delay_words(@illness.incubation)} to show."
+    </span>
+  </p>
 }

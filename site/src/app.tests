@@ -18,3 +18,33 @@ test "the first guess begins after everyone fell ill, and so explains nobody" {
   // Exposure begins on the 15th, and the shortest incubation is three days.
   expect (tab.attribute(css("path.first-wave"), "d") else "").starts_with("M17,0 ")
 }
+
+test "a missing day looks and reads differently from a day with no cases" {
+  tab = open_tab("/")
+  tab.click("Reed Crossing")
+  tab.click("Cattle market, Tue 9 March")
+  tab.type("Incubation from the handbook", "E. coli O157")
+  expect tab.texts(css(".days b"))[9..16] == ["0", "1", "5", "?", "?", "7", "5"]
+  expect tab.count(css(".days .missing")) == 3
+  expect tab.name_of(css(".days li:nth-child(10)")) == "Wed 10 March: nobody fell ill, 0.0 expected"
+  expect tab.name_of(css(".days li:nth-child(13)")) == "Sat 13 March: not counted, 11.1 expected"
+}
+
+test "household spread explains Kiln Hill's second wave, and each wave is drawn at its height" {
+  tab = open_tab("/")
+  tab.click("Kiln Hill")
+  tab.click("Naming feast, Sat 6 March")
+  tab.type("Incubation from the handbook", "Shigella")
+  expect tab.count(css(".days .unexplained")) == 22
+
+  tab.click("Add a second wave")
+  tab.press_in("Household gap: whole curve", "right")
+  tab.type("Housemates for every 10 first cases", "7")
+  expect tab.texts(css(".score span")) == ["2 unexplained", "Misfit 17, a close fit"]
+  for (wave, point) in [
+    ("first-wave", " 8.50,8.46 "), ("second-wave", " 13.50,4.99 "),
+    ("both-waves", " 8.50,8.46 "), ("both-waves", " 13.50,4.99 "),
+  ] {
+    expect (tab.attribute(css("path.{wave}"), "d") else "").contains(point)
+  }
+}

@@ -1,4 +1,7 @@
-// The page's state: which village is open, and the volunteer's theory about it.
+// The page's state: which village is open, and the volunteer's work on each.
+import json { Json }
+import storage
+import widgets/toasts
 import ./rules/calendar { march }
 import ./rules/curve { Curve }
 import ./rules/fit { Fit }
@@ -12,22 +15,53 @@ const first_guess = Theory {
   incubation: Curve(3, 5, 7),
 }
 
-pub var place = Place.alder_ford
-pub var guess = first_guess
+data Work { guess: Theory = first_guess }
+Work is Json
 
+data Casebook { work: Map<Place, Work> = Map() }
+Casebook is Json
+
+live saved = storage.slot("casebook", Casebook {})
+
+// Tabs share their work, but each can have its own village open.
+live opened = storage.slot("village", Place.alder_ford, area: :session)
+
+pub live place = @opened.value
+live work = @saved.value.work.get(@place) else Work {}
+
+pub live guess = @work.guess
+pub live is_untouched = @work == Work {}
 pub live village = @place.village()
 pub live tally = @village.tally()
 pub live fitted = Fit(@tally, @guess)
 pub live candidates = rank(@tally, @guess, @village.gatherings)
 
+pub fn open(chosen: Place) { @opened.set(chosen) }
+
 pub fn set_curve(part: Part, curve: Curve) {
-  match part {
-    :exposure => @guess.exposure = curve
-    :incubation => @guess.incubation = curve
-    :gap => @guess.gap = curve
+  set_guess(match part {
+    :exposure => Theory { ..@guess, exposure: curve }
+    :incubation => Theory { ..@guess, incubation: curve }
+    :gap => Theory { ..@guess, gap: curve }
+  })
+}
+
+pub fn set_spread(has_spread: Bool) { set_guess(Theory { ..@guess, has_spread }) }
+
+pub fn set_spread_rate(spread_rate: SpreadRate) { set_guess(Theory { ..@guess, spread_rate }) }
+
+pub fn set_guess(next: Theory) {
+  if next != @guess { save(@place, Work { ..@work, guess: next }) }
+}
+
+pub action start_over() {
+  restart if running
+
+  (cleared, before) = (@place, @work)
+  save(cleared, Work {})
+  if await toasts.show_with_button("Your work on {cleared.title} was cleared.", "Undo") {
+    save(cleared, before)
   }
 }
 
-pub fn set_spread(has_spread: Bool) { @guess.has_spread = has_spread }
-
-pub fn set_spread_rate(rate: SpreadRate) { @guess.spread_rate = rate }
+fn save(at: Place, next: Work) { @saved.change(it => it.work[at] = next) }

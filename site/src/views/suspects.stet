@@ -29,6 +29,11 @@ pub view SuspectsPanel() {
         <li><Row candidate={candidate} total={casebook.tally.total()}/></li>
       }
     </ol>
+    <footer class="line">
+      <button class="ghost" disabled={casebook.is_untouched} on.click={casebook.start_over()}>
+        "Start over"
+      </button>
+    </footer>
   </section>
 }
 

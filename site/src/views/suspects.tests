@@ -34,3 +34,13 @@ test "a row tries its gathering as the exposure" {
   expect tab.is_visible("People caught it on Tue 9 March.")
   expect tab.texts(css("[aria-pressed=true] .name")) == ["Tuesday market"]
 }
+
+test "two gatherings with similar fits are both unresolved" {
+  tab = open_tab("/")
+  tab.click("Two Bridges")
+  tab.type("Incubation from the handbook", "Cryptosporidium")
+  expect tab.texts(css(".verdict"))
+    == ["Unresolved. Bridge feast and Saturday market fit about equally well."]
+  expect tab.texts(css(".ranking .badge"))[..3] == ["Unresolved", "Unresolved", "Poor fit"]
+  expect tab.texts(css(".misfit"))[..2] == ["misfit 12", "misfit 16"]
+}
