@@ -4,6 +4,7 @@ main, .desk, .curves, .delays { display: grid; grid-template-columns: minmax(0, 
 .masthead { display: flex; flex-wrap: wrap; align-items: center; gap: 0.2rem 1rem }
 .masthead h1 { flex: 1 1 auto; font-size: clamp(1.4rem, 5vw, 1.85rem) }
 .masthead :global([role="tablist"]) { max-width: 100%; margin: 0 }
+.solved { color: var(--success) }
 
 .desk { margin: 0; padding: 0 }
 .delays { grid-template-columns: repeat(auto-fit, minmax(min(18rem, 100%), 1fr)) }

@@ -34,7 +34,10 @@ view Masthead() {
       selected={casebook.place}
       on.select={casebook.open(value)}
     >
-      view label(place) { {place.title} }
+      view label(place) {
+        if casebook.mark_for(place) == :sound { <Icon name={icons.circle_check} class="solved"/> }
+        {place.title}
+      }
     </tabs.Tabs>
   </header>
 }

@@ -2,8 +2,9 @@
 import json { Json }
 import storage
 import widgets/toasts
-import ./rules/calendar { march }
+import ./rules/calendar { Day, march }
 import ./rules/curve { Curve }
+import ./rules/finding { Mark }
 import ./rules/fit { Fit }
 import ./rules/places { Place }
 import ./rules/ranking { rank }
@@ -15,7 +16,8 @@ const first_guess = Theory {
   incubation: Curve(3, 5, 7),
 }
 
-data Work { guess: Theory = first_guess }
+// `named` has the days of the gatherings in the volunteer's finding, once they've given one.
+data Work { guess: Theory = first_guess, named: List<Day>? = none }
 Work is Json
 
 data Casebook { work: Map<Place, Work> = Map() }
@@ -30,6 +32,7 @@ pub live place = @opened.value
 live work = @saved.value.work.get(@place) else Work {}
 
 pub live guess = @work.guess
+pub live named = @work.named
 pub live is_untouched = @work == Work {}
 pub live village = @place.village()
 pub live tally = @village.tally()
@@ -52,6 +55,15 @@ pub fn set_spread_rate(spread_rate: SpreadRate) { set_guess(Theory { ..@guess, s
 
 pub fn set_guess(next: Theory) {
   if next != @guess { save(@place, Work { ..@work, guess: next }) }
+}
+
+pub fn give_finding(days: [Day]) { save(@place, Work { ..@work, named: days }) }
+
+pub fn withdraw_finding() { save(@place, Work { ..@work, named: none }) }
+
+pub fn mark_for(at: Place) -> Mark? {
+  days = try @saved.value.work.get(at)?.named
+  finding.mark(days, at.village().fair_suspects().map(gathering => gathering.day))
 }
 
 pub action start_over() {

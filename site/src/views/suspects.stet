@@ -3,6 +3,7 @@ import ../casebook
 import ../rules/calendar { day_name, names_of }
 import ../rules/curve { Curve }
 import ../rules/ranking { Candidate, Standing }
+import ./debrief { FindingButton }
 import ./occasion_icon { OccasionIcon }
 
 pub view SuspectsPanel() {
@@ -33,6 +34,7 @@ pub view SuspectsPanel() {
       <button class="ghost" disabled={casebook.is_untouched} on.click={casebook.start_over()}>
         "Start over"
       </button>
+      <FindingButton/>
     </footer>
   </section>
 }

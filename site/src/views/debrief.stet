@@ -1,0 +1,106 @@
+// The end of an exercise: the volunteer gives a finding, and then hears what really happened.
+import widgets/dialog
+import ../casebook
+import ../rules/calendar { Day, Gathering, day_name, names_of }
+import ../rules/finding { Mark }
+import ../rules/places { Place }
+
+pub view FindingButton() {
+  var is_open = false
+  live mark = casebook.mark_for(casebook.place)
+
+  <button class="primary" on.click={@is_open = true}>
+    if @mark is none { "Give your finding" } else { "See what happened" }
+  </button>
+  if @is_open {
+    <dialog.Dialog aria-label="Your finding" on.close={@is_open = false}>
+      if @mark is some(mark) {
+        <Debrief mark={mark} on.close={@is_open = false}/>
+      } else {
+        <FindingForm on.close={@is_open = false}/>
+      }
+    </dialog.Dialog>
+  }
+}
+
+view FindingForm(on.close) {
+  var ticked: List<Day> = []
+  var blames_none = false
+
+  fn tick(day: Day, is_ticked: Bool) {
+    @ticked.retain(other => other != day)
+    if is_ticked { @ticked.push(day) }
+    @blames_none = false
+  }
+
+  <form on.submit={casebook.give_finding(@ticked)}>
+    <h2>"What will you tell {casebook.place.title}?"</h2>
+    <p class="muted">"Tick every gathering that could have started the outbreak."</p>
+    <div class="choices">
+      for gathering in casebook.village.gatherings {
+        <label>
+          <input
+            type="checkbox"
+            checked={@ticked.has(gathering.day)}
+            on.change={tick(gathering.day, checked)}
+          />
+          "{gathering.name} on {day_name(gathering.day)}"
+        </label>
+      }
+      <label>
+        <input type="checkbox" checked={edit @blames_none} on.change={@ticked.clear()}/>
+        "None of them"
+      </label>
+    </div>
+    <footer>
+      <button type="button" class="ghost" on.click={on.close()}>"Keep looking"</button>
+      <button class="primary" disabled={@ticked.is_empty() and not @blames_none}>
+        "Tell them"
+      </button>
+    </footer>
+  </form>
+}
+
+view Debrief(mark: Mark, on.close) {
+  live village = casebook.village
+  live named = @village.gatherings.filter(it => (casebook.named else []).has(it.day))
+
+  fn show_truth() {
+    casebook.set_guess(@village.truth)
+    on.close()
+  }
+
+  fn go_to(place: Place) {
+    casebook.open(place)
+    on.close()
+  }
+
+  <div class="stack">
+    <h2 class={if mark == :sound { "success" } else { "warning" }} tabindex="-1" autofocus>
+      {headline(mark)}
+    </h2>
+    <dl>
+      <div><dt>"You named"</dt><dd>{listed(@named)}</dd></div>
+      <div><dt>"The tally supports"</dt><dd>{listed(@village.fair_suspects())}</dd></div>
+    </dl>
+    <p class="happened">{@village.happened}</p>
+    <footer class="row">
+      <button class="ghost" on.click={casebook.withdraw_finding()}>"Change my finding"</button>
+      <button on.click={show_truth()}>"Show the true curves"</button>
+      if Place.all.get(Int(casebook.place) + 1) is some(next) {
+        <button class="primary" on.click={go_to(next)}>"Next village"</button>
+      }
+    </footer>
+  </div>
+}
+
+fn listed(gatherings: [Gathering]) -> Text {
+  if gatherings.is_empty() { "No gathering" } else { names_of(gatherings.sorted_by(it => it.day)) }
+}
+
+table headline(mark: Mark) -> Str {
+  :sound     => "A sound finding"
+  :too_sure  => "Surer than the tally allows"
+  :too_broad => "The tally can narrow it down further"
+  :mistaken  => "The tally points elsewhere"
+}
