@@ -17,7 +17,7 @@ const first_guess = Theory {
 }
 
 // `named` has the days of the gatherings in the volunteer's finding, once they've given one.
-data Work { guess: Theory = first_guess, named: List<Day>? = none }
+data Work { guess: Theory = first_guess, named: List<Day>? = none, round: Int = 1 }
 Work is Json
 
 data Casebook { work: Map<Place, Work> = Map() }
@@ -30,11 +30,12 @@ live opened = storage.slot("village", Place.alder_ford, area: :session)
 
 pub live place = @opened.value
 live work = @saved.value.work.get(@place) else Work {}
+live round = @work.round
 
 pub live guess = @work.guess
 pub live named = @work.named
-pub live is_untouched = @work == Work {}
-pub live village = @place.village()
+pub live is_untouched = @work == Work { round: @work.round }
+pub live village = @place.village(round: @round)
 pub live tally = @village.tally()
 pub live fitted = Fit(@tally, @guess)
 pub live candidates = rank(@tally, @guess, @village.gatherings)
@@ -62,15 +63,24 @@ pub fn give_finding(days: [Day]) { save(@place, Work { ..@work, named: days }) }
 pub fn withdraw_finding() { save(@place, Work { ..@work, named: none }) }
 
 pub fn mark_for(at: Place) -> Mark? {
-  days = try @saved.value.work.get(at)?.named
-  finding.mark(days, at.village().fair_suspects().map(gathering => gathering.day))
+  done = try @saved.value.work.get(at)
+  days = try done.named
+  finding.mark(days, at.village(round: done.round).fair_suspects().map(gathering => gathering.day))
+}
+
+// Opens the next village of the course, and after those, one practice round after another.
+pub fn move_on() {
+  match Place.all.get(Int(@place) + 1) {
+    some(next) => open(next)
+    none => save(@place, Work { round: @round + 1 })
+  }
 }
 
 pub action start_over() {
   restart if running
 
   (cleared, before) = (@place, @work)
-  save(cleared, Work {})
+  save(cleared, Work { round: before.round })
   if await toasts.show_with_button("Your work on {cleared.title} was cleared.", "Undo") {
     save(cleared, before)
   }

@@ -3,6 +3,7 @@ import json { Json }
 import ./calendar { Gathering, Occasion, march }
 import ./curve { Curve }
 import ./outbreak { write_notebook }
+import ./practice { practice_village }
 import ./theory { Theory }
 import ./village { Illness, Village }
 
@@ -12,17 +13,20 @@ pub table Place | title: Str {
   reed_crossing | "Reed Crossing"
   two_bridges   | "Two Bridges"
   stony_field   | "Stony Field"
+  practice      | "Practice"
 }
 
 Place is Json
 
-pub fn Place.village(self) -> Village {
+// Only the practice village changes from one round to the next.
+pub fn Place.village(self, round: Int = 1) -> Village {
   match self {
     :alder_ford => alder_ford()
     :kiln_hill => kiln_hill()
     :reed_crossing => reed_crossing()
     :two_bridges => two_bridges()
     :stony_field => stony_field()
+    :practice => practice_village(round)
   }
 }
 

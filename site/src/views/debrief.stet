@@ -3,7 +3,6 @@ import widgets/dialog
 import ../casebook
 import ../rules/calendar { Day, Gathering, day_name, names_of }
 import ../rules/finding { Mark }
-import ../rules/places { Place }
 
 pub view FindingButton() {
   var is_open = false
@@ -34,7 +33,7 @@ view FindingForm(on.close) {
   }
 
   <form on.submit={casebook.give_finding(@ticked)}>
-    <h2>"What will you tell {casebook.place.title}?"</h2>
+    <h2>"What will you tell the village?"</h2>
     <p class="muted">"Tick every gathering that could have started the outbreak."</p>
     <div class="choices">
       for gathering in casebook.village.gatherings {
@@ -70,8 +69,8 @@ view Debrief(mark: Mark, on.close) {
     on.close()
   }
 
-  fn go_to(place: Place) {
-    casebook.open(place)
+  fn move_on() {
+    casebook.move_on()
     on.close()
   }
 
@@ -87,9 +86,7 @@ view Debrief(mark: Mark, on.close) {
     <footer class="row">
       <button class="ghost" on.click={casebook.withdraw_finding()}>"Change my finding"</button>
       <button on.click={show_truth()}>"Show the true curves"</button>
-      if Place.all.get(Int(casebook.place) + 1) is some(next) {
-        <button class="primary" on.click={go_to(next)}>"Next village"</button>
-      }
+      <button class="primary" on.click={move_on()}>"Next village"</button>
     </footer>
   </div>
 }
