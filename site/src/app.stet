@@ -7,6 +7,7 @@ import ./rules/places { Place }
 import ./views/delays { IncubationPanel, SpreadPanel, delay_words }
 import ./views/suspects { SuspectsPanel }
 import ./views/timeline { Timeline }
+import ./views/tradeoff_map { TradeoffMap }
 
 view Page() {
   <main>
@@ -18,6 +19,7 @@ view Page() {
         <div class="delays"><IncubationPanel/><SpreadPanel/></div>
       </div>
       <SuspectsPanel/>
+      <TradeoffMap/>
     </tabs.Panel>
     <tooltips.Tooltips/>
     <toasts.ToastList/>

@@ -1,0 +1,78 @@
+// A map of the fit for every day of exposure and every length of incubation.
+import ../casebook
+import ../rules/calendar { Day, date_of, day_count, day_name }
+import ../rules/fit { close_fit_limit }
+import ../rules/theory { delay_span }
+import ../rules/tradeoff { Pairing }
+import ./occasion_icon { OccasionIcon }
+
+pub view TradeoffMap() {
+  // Sliding a curve leaves this as it is, so the map is only worked out again for a new shape.
+  live shapes = tradeoff.rewound(casebook.guess)
+  live pairings = tradeoff.pairings(casebook.tally, @shapes)
+
+  <section class="panel">
+    <header><h2>"Early and slow, or late and quick?"</h2></header>
+    <p class="hint">
+      "Each square slides your two curves to a new place, and the greener it is, the better they fit. "
+      "The good fits lie along a diagonal, because a tally alone can't tell an early, slow illness "
+      "from a late, quick one. That's why the clinic's word matters. Pick a square to try it."
+    </p>
+    <div
+      class="map"
+      role="img"
+      aria-label="The fit for each day of exposure and length of incubation"
+    >
+      <Axes/>
+      for pairing in @pairings key (pairing.theory.exposure.peak, pairing.theory.incubation.peak) {
+        <Square pairing={pairing} limit={close_fit_limit(casebook.tally)}/>
+      }
+      <div class="clinic-row" style.grid-row={row_of(casebook.village.illness.incubation.peak)}>
+        <span>{casebook.village.illness.label}</span>
+      </div>
+    </div>
+    <p class="hint axis-names">
+      <span>"↑ Usual incubation, in days"</span><span>"Peak of exposure, in March →"</span>
+    </p>
+  </section>
+}
+
+view Axes() {
+  for days in delay_span.low..=delay_span.high {
+    <small class="length" style.grid-row={row_of(days)}>"{days}"</small>
+  }
+  for day in 0..day_count {
+    <small class="date" class.minor={day % 2 == 1} style.grid-column={column_of(day)}>
+      "{date_of(day)}"
+    </small>
+  }
+  for gathering in casebook.village.gatherings {
+    <div class="gathering" style.grid-column={column_of(gathering.day)}>
+      <OccasionIcon occasion={gathering.occasion}/>
+    </div>
+  }
+}
+
+view Square(pairing: Pairing, limit: Size) {
+  (day, days) = (pairing.theory.exposure.peak, pairing.theory.incubation.peak)
+
+  <i
+    class.close={pairing.misfit <= limit}
+    class.current={pairing.theory == casebook.guess}
+    style.grid-column={column_of(day)}
+    style.grid-row={row_of(days)}
+    style.--strength="{strength(pairing.misfit, limit)}%"
+    data-tip="{day_name(day)} + {days.with_noun("day", "days")}: misfit {pairing.misfit}"
+    on.click={casebook.set_guess(pairing.theory)}
+  ></i>
+}
+
+// The grid's first column has the lengths of incubation, and its first row has the gatherings.
+fn column_of(day: Day) -> Int { day + 2 }
+
+fn row_of(days: Int) -> Int { delay_span.high - days + 2 }
+
+// A close fit has the full color, and worse ones fade quickly.
+fn strength(misfit: Size, limit: Size) -> Int {
+  if misfit <= limit { 100 } else { 70 * limit * limit / (misfit * misfit) }
+}
