@@ -5,6 +5,7 @@ import widgets/tooltips
 import ./casebook
 import ./rules/places { Place }
 import ./views/delays { IncubationPanel, SpreadPanel, delay_words }
+import ./views/notebook { Notebook }
 import ./views/suspects { SuspectsPanel }
 import ./views/timeline { Timeline }
 import ./views/tradeoff_map { TradeoffMap }
@@ -20,6 +21,7 @@ view Page() {
       </div>
       <SuspectsPanel/>
       <TradeoffMap/>
+      <Notebook key={casebook.place}/>
     </tabs.Panel>
     <tooltips.Tooltips/>
     <toasts.ToastList/>
