@@ -5,6 +5,7 @@ import widgets/tooltips
 import ./casebook
 import ./rules/places { Place }
 import ./views/delays { IncubationPanel, SpreadPanel, delay_words }
+import ./views/guide { Guide }
 import ./views/notebook { Notebook }
 import ./views/suspects { SuspectsPanel }
 import ./views/timeline { Timeline }
@@ -23,6 +24,7 @@ view Page() {
       <TradeoffMap/>
       <Notebook key={casebook.place}/>
     </tabs.Panel>
+    <Guide/>
     <tooltips.Tooltips/>
     <toasts.ToastList/>
   </main>
