@@ -34,6 +34,38 @@ section { container-type: inline-size }
 .pin span { position: absolute; top: 100%; color: var(--foreground); font-size: 0.72rem; white-space: nowrap }
 .pin:nth-child(even) span { top: auto; bottom: 100% }
 
+.exposure-row { position: relative }
+.arrow, .invitation { position: absolute; pointer-events: none; user-select: none }
+
+.arrow {
+  top: 1px;
+  height: 14px;
+  margin-left: 9px;
+  border: dashed var(--incubation);
+  border-width: 0 1.5px 1.5px 0;
+  border-bottom-right-radius: 8px;
+  color: var(--incubation);
+}
+
+.arrow::after {
+  content: "";
+  position: absolute;
+  top: -7px;
+  right: -5.5px;
+  border: 5px solid transparent;
+  border-bottom: 7px solid;
+}
+
+.arrow span { position: absolute; top: 100%; right: 0; font-size: 0.72rem; white-space: nowrap }
+
+.invitation {
+  inset: 0 53% 0 0.5rem;
+  align-content: center;
+  color: var(--exposure);
+  font: italic clamp(0.85rem, 2.4cqw, 1.1rem) / 1.2 var(--font-heading);
+  text-align: end;
+}
+
 footer { display: flex; flex-wrap: wrap; align-items: baseline; gap: 0 0.7rem; margin-top: 0.6rem }
 footer :is(h2, b) { color: var(--exposure) }
 .window { flex: 1 1 auto }

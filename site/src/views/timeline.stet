@@ -1,6 +1,6 @@
 // The tally, the calendar and the exposure window, one above another on the same days.
 import ../casebook
-import ../rules/calendar { Gathering, date_of, day_count, day_name, weekday_of }
+import ../rules/calendar { Day, Gathering, date_of, day_count, day_name, weekday_of }
 import ../rules/curve { Curve }
 import ../rules/fit { close_fit_limit }
 import ./curve_editor { CurveEditor }
@@ -27,11 +27,17 @@ pub view Timeline() {
     <div class="gatherings">
       for gathering in casebook.village.gatherings { <Pin gathering={gathering}/> }
     </div>
-    <CurveEditor
-      part={:exposure}
-      curve={@exposure}
-      on.change={casebook.set_curve(:exposure, value)}
-    />
+    <div class="exposure-row">
+      <CurveEditor
+        part={:exposure}
+        curve={@exposure}
+        on.change={casebook.set_curve(:exposure, value)}
+      />
+      <DelayArrow from={@exposure.peak} days={casebook.guess.incubation.peak}/>
+      if casebook.is_untouched {
+        <p class="invitation">"← Drag until the wave covers the cases"</p>
+      }
+    </div>
     <footer>
       <h2>"Exposure"</h2>
       <p class="hint window">"People caught it " <b>{window_words(@exposure)}</b> "."</p>
@@ -58,11 +64,22 @@ view Score() {
   </div>
 }
 
+// This joins the exposure to the wave that it causes, and stops at the calendar's edge.
+view DelayArrow(from: Day, days: Int) {
+  <div
+    class="arrow"
+    style.left="{percent_across(from)}%"
+    style.right="{max(100.0 - percent_across(from + days), 0.0)}%"
+  >
+    <span>"+{days.with_noun("day", "days")}"</span>
+  </div>
+}
+
 view Pin(gathering: Gathering) {
   <button
     class="plain pin"
     class.exposed={casebook.guess.exposure.first <= gathering.day <= casebook.guess.exposure.last}
-    style.left="{(F64(gathering.day) + 0.5) * 100.0 / F64(day_count)}%"
+    style.left="{percent_across(gathering.day)}%"
     aria-label="{gathering.name}, {day_name(gathering.day)}"
     on.click={casebook.set_curve(:exposure, Curve.on(gathering.day))}
   >
@@ -70,6 +87,8 @@ view Pin(gathering: Gathering) {
     <span>{gathering.name}</span>
   </button>
 }
+
+fn percent_across(day: Int) -> F64 { (F64(day) + 0.5) * 100.0 / F64(day_count) }
 
 fn window_words(curve: Curve) -> Text {
   if curve.first == curve.last { return "on {day_name(curve.peak)}" }

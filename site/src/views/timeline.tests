@@ -22,3 +22,19 @@ test "the right theory leaves only the strays unexplained" {
   expect tab.name_of(css(".days li:nth-child(10)"))
     == "Wed 10 March: 13 fell ill, 13.3 expected, 0 unexplained"
 }
+
+test "a gathering, the exposure and the arrow line up with the tally's days" {
+  tab = open_tab("/")
+  expect tab.is_visible(css(".invitation"))
+  tab.click("Wedding, Sun 7 March")
+  expect not tab.is_visible(css(".invitation"))
+  expect tab.texts(css(".arrow")) == ["+5 days"]
+
+  middles = tab.bounding_boxes(css(".days li")).map(box => box.x + box.width / 2.0)
+  for box in tab.bounding_boxes(css(".pin.exposed, .exposure .peak")) {
+    expect (box.x + box.width / 2.0).is_near(middles[6], 1.0)
+  }
+
+  arrow = tab.bounding_box(css(".arrow"))
+  expect (arrow.x + arrow.width).is_near(middles[11], 1.0)
+}
