@@ -7,6 +7,7 @@ main, .desk, .curves, .delays { display: grid; grid-template-columns: minmax(0, 
 .solved { color: var(--success) }
 
 .desk { margin: 0; padding: 0 }
+.curves { grid-template-rows: auto 1fr }
 .delays { grid-template-columns: repeat(auto-fit, minmax(min(18rem, 100%), 1fr)) }
 .story { font: 1.12rem / 1.3 var(--font-heading) }
 

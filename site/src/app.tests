@@ -4,7 +4,7 @@ with test_tabs
 
 test "the chart has a number for each day, and a block for each person" {
   tab = open_tab("/")
-  expect tab.is_visible("37 people fell ill")
+  expect tab.is_visible("37 reported cases")
   expect tab.texts(css(".days b")).join(" ")
     == "0 0 0 0 0 1 0 0 1 13 13 6 1 0 0 1 1 0 0 0 0 0 0 0 0 0 0 0"
   expect tab.count(css(".days i")) == 37
@@ -47,4 +47,28 @@ test "household spread explains Kiln Hill's second wave, and each wave is drawn 
   ] {
     expect (tab.attribute(css("path.{wave}"), "d") else "").contains(point)
   }
+}
+
+test "the blocks and the wave are drawn to the same scale" {
+  tab = open_tab("/")
+  tab.click("Wedding, Sun 7 March")
+  tab.type("Incubation from the handbook", "Campylobacter")
+  (block, wave) = (tab.bounding_boxes(css(".days i"))[0], tab.bounding_box(css("path.first-wave")))
+  expect (wave.height / block.height).is_near(13.27, 0.05)
+  expect (wave.y + wave.height).is_near(block.y + block.height, 1.0)
+}
+
+test "every village fits a phone" {
+  tab = open_tab("/")
+  tab.resize(360, 740)
+  for _ in 0..6 {
+    tab.click("Add a second wave")
+    expect not tab.overflows_horizontally(css("html"))
+    tab.press_in(css("[role=tab][aria-selected=true]"), "right")
+  }
+}
+
+test "nothing goes wrong under random use" {
+  set_time_limit(120s)
+  open_tab("/").run_random_steps(60)
 }

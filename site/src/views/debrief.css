@@ -1,3 +1,4 @@
+.finding { width: 33rem; max-width: calc(100vw - 2rem) }
 h2 { font-size: 1.5rem; outline: none }
 .choices { display: grid; gap: 0.6rem }
 

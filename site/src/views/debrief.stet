@@ -12,7 +12,7 @@ pub view FindingButton() {
     if @mark is none { "Give your finding" } else { "See what happened" }
   </button>
   if @is_open {
-    <dialog.Dialog aria-label="Your finding" on.close={@is_open = false}>
+    <dialog.Dialog class="finding" aria-label="Your finding" on.close={@is_open = false}>
       if @mark is some(mark) {
         <Debrief mark={mark} on.close={@is_open = false}/>
       } else {

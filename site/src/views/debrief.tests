@@ -15,7 +15,7 @@ test "a sound finding ticks the village, and leads to the next" {
   tell(tab, ["Wedding on Sun 7 March"])
   expect debrief(tab) == ["A sound finding", "Wedding", "Wedding"]
   tab.click("Next village")
-  expect tab.is_visible("48 people fell ill") and tab.is_visible("Give your finding")
+  expect tab.is_visible("48 reported cases") and tab.is_visible("Give your finding")
   expect tab.count(css(".solved")) == 1
 }
 

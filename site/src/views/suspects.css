@@ -28,7 +28,7 @@ section { display: flex; flex-direction: column; gap: 0.5rem }
 .candidate .hint { font-size: 0.76rem; line-height: 1.35 }
 .misfit { white-space: nowrap }
 .early, .similar { display: block }
-.candidate .similar { color: var(--warning) }
+.candidate:has(.warning) .similar { color: var(--warning) }
 
 .bar { display: flex; height: 5px; margin-block: 0.25rem; border-radius: 3px; background: var(--accent) }
 .bar i { border-radius: inherit; background: var(--first-wave); transition: width 0.2s }

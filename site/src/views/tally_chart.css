@@ -1,6 +1,6 @@
 .chart {
   position: relative;
-  height: clamp(11rem, 100dvh - 37rem, 22rem);
+  height: clamp(11rem, 100dvh - 38rem, 22rem);
   border-bottom: 1.5px solid var(--input);
 }
 
@@ -17,7 +17,15 @@
 }
 
 .days li:hover { background-color: var(--secondary) }
-.days b { z-index: 1; align-self: center; font-size: clamp(0.6rem, 1.4vw, 0.78rem) }
+
+.days b {
+  z-index: 1;
+  align-self: center;
+  font-size: clamp(0.6rem, 1.4vw, 0.78rem);
+  paint-order: stroke;
+  -webkit-text-stroke: 3px var(--card);
+}
+
 .days .zero { color: var(--muted-foreground); font-weight: 400 }
 
 .days i {

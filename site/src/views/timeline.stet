@@ -12,7 +12,7 @@ pub view Timeline() {
 
   <section class="panel">
     <header>
-      <h2>"{casebook.tally.total()} people fell ill"</h2>
+      <h2>"{casebook.tally.total()} reported cases"</h2>
       <Score/>
     </header>
     <Legend has_spread={casebook.guess.has_spread}/>

@@ -1,6 +1,6 @@
 .map {
   display: grid;
-  grid-template: 1.4rem repeat(14, 1.15rem) 1.2rem / 1.3rem repeat(28, minmax(0, 1fr));
+  grid-template: 1.4rem repeat(14, 1.35rem) 1.2rem / 1.3rem repeat(28, minmax(0, 1fr));
   margin-top: 0.8rem;
 }
 
@@ -29,6 +29,7 @@
   color: var(--incubation);
   font-size: 0.68rem;
   font-weight: 600;
+  align-content: center;
   text-align: end;
 }
 
