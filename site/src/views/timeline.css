@@ -1,4 +1,4 @@
-section { container-type: inline-size }
+section { container-type: inline-size; overflow-x: clip }
 
 .score { display: flex; flex-wrap: wrap; gap: 0.4rem; font-size: 0.85rem }
 .score span { padding: 0.15rem 0.7rem; border-radius: 1rem; background: var(--secondary) }
@@ -56,7 +56,13 @@ section { container-type: inline-size }
   border-bottom: 7px solid;
 }
 
-.arrow span { position: absolute; top: 100%; right: 0; font-size: 0.72rem; white-space: nowrap }
+.arrow span {
+  position: absolute;
+  top: 100%;
+  left: max(0.2rem, 100% - 2.6rem);
+  font-size: 0.72rem;
+  white-space: nowrap;
+}
 
 .invitation {
   inset: 0 53% 0 0.5rem;
