@@ -22,10 +22,17 @@ pub fn suspects(ranking: [Candidate]) -> List<Gathering> {
 
 // Each gathering takes the place of the theory's exposure, and keeps its incubation and spread.
 pub fn rank(tally: Tally, theory: Theory, gatherings: [Gathering]) -> List<Candidate> {
+  claim is_permutation(
+    result.map(it => it.trial),
+    gatherings.map(gathering => try_out(tally, theory, gathering)),
+  )
+
   judge(gatherings.map(gathering => try_out(tally, theory, gathering)), close_fit_limit(tally))
 }
 
 fn try_out(tally: Tally, theory: Theory, gathering: Gathering) -> Trial {
+  claim result.gathering == gathering
+
   // A gathering is never credited with more cases than began after it.
   claim result.explained <= tally.counts[gathering.day + 1..].sum(count => count.known_cases())
 
@@ -39,6 +46,9 @@ fn judge(trials: [Trial], limit: Size) -> List<Candidate> {
   // Every gathering is listed once, with the best fit first.
   claim is_permutation(result.map(it => it.trial), trials)
   claim every i in 1..result.size { result[i - 1].trial.misfit <= result[i].trial.misfit }
+
+  // This carries the claim on `standing_of` through to the list.
+  claim every one in result { one.standing == standing_of(one.trial, trials, limit) }
 
   // Wherever two fits are similar, each names the other.
   claim every one in result {
