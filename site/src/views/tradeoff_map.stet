@@ -53,10 +53,12 @@ view Axes() {
   }
 }
 
+// A square is a shortcut for the pointer. The keys reach the same places by sliding the curves.
 view Square(pairing: Pairing, limit: Size) {
   (day, days) = (pairing.theory.exposure.peak, pairing.theory.incubation.peak)
 
   <i
+    role="presentation"
     class.close={pairing.misfit <= limit}
     class.current={pairing.theory == casebook.guess}
     style.grid-column={column_of(day)}
