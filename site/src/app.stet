@@ -22,7 +22,7 @@ view Page() {
       </div>
       <SuspectsPanel/>
       <TradeoffMap/>
-      <Notebook key={casebook.place}/>
+      <Notebook key={(casebook.place, casebook.round)}/>
     </tabs.Panel>
     <Guide/>
     <tooltips.Tooltips/>

@@ -30,8 +30,8 @@ live opened = storage.slot("village", Place.alder_ford, area: :session)
 
 pub live place = @opened.value
 live work = @saved.value.work.get(@place) else Work {}
-live round = @work.round
 
+pub live round = @work.round
 pub live guess = @work.guess
 pub live named = @work.named
 pub live is_untouched = @work == Work { round: @work.round }

@@ -69,11 +69,13 @@ test "the true curves of a lasting source fit, though no gathering does" {
 test "each practice round starts afresh, and starting over stays in the round" {
   tab = open_tab("/")
   tab.click("Practice")
+  tab.type(css("input[type=search]"), "Osei")
   first_tally = tab.texts(css(".days b"))
   tab.click("Give your finding")
   tell(tab, ["None of them"])
   tab.click("Next village")
   expect tab.texts(css(".days b")) != first_tally and tab.is_visible("Give your finding")
+  expect tab.value(css("input[type=search]")) == ""
   tab.click("Add a second wave")
   tab.click("Start over")
   expect tab.has_text(css(".story"), "Practice round 2.")
