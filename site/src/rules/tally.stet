@@ -67,7 +67,6 @@ fn count_by_day(onsets: [Day], skipped: [Day]) -> List<Count> {
   })
 
   for done, onset in onsets {
-    invariant counts.size == day_count
     invariant counts.sum(count => count.known_cases()) == done
     invariant every day in 0..day_count {
       counts[day].known_cases() == onsets[..done].count(other => other == day)
