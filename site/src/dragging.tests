@@ -80,3 +80,13 @@ test "the keys move each handle" {
   tab.press_in("Exposure: peak", "left")
   expect curve_of(tab, "Exposure") == "Tue 2 March, Tue 2 March, Sat 6 March"
 }
+
+test "a click above a number on the incubation's scale brings the peak to that number" {
+  tab = open_tab("/")
+  incubation = css(".lane.incubation")
+  nine = tab.bounding_box(css(".scale span", text: "9"))
+  tab.point_at(incubation, nine.x + nine.width / 2.0 - tab.bounding_box(incubation).x, body_y)
+  tab.pointer_down()
+  tab.pointer_up()
+  expect curve_of(tab, "Incubation") == "7 days, 9 days, 11 days"
+}

@@ -44,3 +44,12 @@ test "two gatherings with similar fits are both unresolved" {
   expect tab.texts(css(".ranking .badge"))[..3] == ["Unresolved", "Unresolved", "Poor fit"]
   expect tab.texts(css(".misfit"))[..2] == ["misfit 12", "misfit 16"]
 }
+
+test "each bar is as long as the share of cases that its gathering could explain" {
+  tab = open_tab("/")
+  tab.type("Incubation from the handbook", "Campylobacter")
+  for index, percent in [91, 32, 5, 5, 0] {
+    style = tab.attribute(css(".ranking li:nth-child({index + 1}) .bar i"), "style") else ""
+    expect style.contains("width: {percent}%")
+  }
+}

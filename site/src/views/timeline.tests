@@ -38,3 +38,8 @@ test "a gathering, the exposure and the arrow line up with the tally's days" {
   arrow = tab.bounding_box(css(".arrow"))
   expect (arrow.x + arrow.width).is_near(middles[11], 1.0)
 }
+
+test "the dates run from Monday 1 to Sunday 28" {
+  dates = open_tab("/").texts(css(".dates span")).map(text => text.replace(" ", ""))
+  expect (dates.size, dates[0], dates[4], dates[27]) == (28, "1M", "5F", "28S")
+}
