@@ -80,3 +80,26 @@ test "each practice round starts afresh, and starting over stays in the round" {
   tab.click("Start over")
   expect tab.has_text(css(".story"), "Practice round 2.")
 }
+
+const wedding = "Wedding on Mon 8 March"
+
+// Practice round 1 came from a water tank, and its true curves' misfit is 23.
+fn open_round_one() -> BrowserTab {
+  tab = open_tab("/")
+  tab.click("Practice")
+  tab.type("Incubation from the handbook", "E. coli O157")
+  tab
+}
+
+test "a finding that fits as well as the truth isn't told that the tally points elsewhere" {
+  tab = open_round_one()
+  tab.click("Add a second wave")
+  expect tab.texts(css(".verdict b")) == ["Wedding fits best,"]
+  tab.click("Give your finding")
+  tell(tab, [wedding])
+  expect debrief(tab) == ["The tally can't tell these apart", "Wedding", "21", "23"]
+  expect tab.has_text(css("dialog"), "It came from a water tank")
+  expect tab.has_text(css("dialog"), "the sick and the well where they went and what they drank")
+  expect not tab.has_text(css("dialog"), "The tally supports")
+  expect tab.count(css(".solved")) == 1
+}
