@@ -41,7 +41,9 @@ view Masthead() {
       on.select={casebook.open(value)}
     >
       view label(place) {
-        if casebook.mark_for(place) == :sound { <Icon name={icons.circle_check} class="solved"/> }
+        if casebook.mark_for(place) is some(mark) and mark.earns_tick() {
+          <Icon name={icons.circle_check} class="solved"/>
+        }
         {place.title}
       }
     </tabs.Tabs>

@@ -4,7 +4,7 @@ import storage
 import widgets/toasts
 import ./rules/calendar { Day, march }
 import ./rules/curve { Curve }
-import ./rules/finding { Mark }
+import ./rules/finding { Mark, Misfits }
 import ./rules/fit { Fit }
 import ./rules/places { Place }
 import ./rules/ranking { rank }
@@ -17,7 +17,14 @@ const first_guess = Theory {
 }
 
 // `named` has the days of the gatherings in the volunteer's finding, once they've given one.
-data Work { guess: Theory = first_guess, named: List<Day>? = none, round: Int = 1 }
+// `misfits` is noted at that moment, so that moving the curves afterward can't change the mark.
+data Work {
+  guess: Theory = first_guess,
+  named: List<Day>? = none,
+  misfits: Misfits? = none,
+  round: Int = 1,
+}
+
 Work is Json
 
 data Casebook { work: Map<Place, Work> = Map() }
@@ -58,14 +65,17 @@ pub fn set_guess(next: Theory) {
   if next != @guess { save(@place, Work { ..@work, guess: next }) }
 }
 
-pub fn give_finding(days: [Day]) { save(@place, Work { ..@work, named: days }) }
+pub fn give_finding(days: [Day]) {
+  save(@place, Work { ..@work, named: days, misfits: finding.weigh(days, @guess, @village) })
+}
 
-pub fn withdraw_finding() { save(@place, Work { ..@work, named: none }) }
+pub fn withdraw_finding() { save(@place, Work { ..@work, named: none, misfits: none }) }
 
 pub fn mark_for(at: Place) -> Mark? {
   done = try @saved.value.work.get(at)
   days = try done.named
-  finding.mark(days, at.village(round: done.round).fair_suspects().map(gathering => gathering.day))
+  supported = at.village(round: done.round).fair_suspects().map(gathering => gathering.day)
+  finding.mark(days, supported, done.misfits)
 }
 
 // Opens the next village of the course, and after those, one practice round after another.

@@ -1,21 +1,79 @@
 // Marks a volunteer's finding against what the tally supports, so that a lucky guess doesn't pass.
+import json { Json }
 import ./calendar { Day }
 import ./fit { Fit }
-import ./ranking { rank }
+import ./ranking { Candidate, margin, rank, suspects }
 import ./theory { Theory }
 import ./village { Village }
 
-pub type Mark = sound | too_sure | too_broad | mistaken
+// The lowest misfit among the gatherings that were named, and the misfit of the true curves.
+pub data Misfits { named: Size, truth: Size }
+Misfits is Json
+
+pub type Mark = sound | fits_as_well(Misfits) | too_sure | too_broad | mistaken(Misfits?)
+
+pub fn Mark.earns_tick(self) -> Bool { self is :sound | :fits_as_well(_) }
 
 // Each gathering is known by its day. To name none is to say that no gathering explains the tally.
-pub fn mark(named: [Day], supported: [Day]) -> Mark {
+// `misfits` is what `weigh` said when the finding was given.
+pub fn mark(named: [Day], supported: [Day], misfits: Misfits?) -> Mark {
   claim (result == :sound) == every day: Day { named.has(day) == supported.has(day) }
+
+  // A finding that's clearly worse than the truth never passes, and the debrief can say why.
+  claim if result is :fits_as_well(shown) { misfits == shown and shown.named <= shown.truth + 6 }
+  claim if result is :mistaken(shown) { shown == misfits }
 
   names_all = supported.all(day => named.has(day))
   names_no_others = named.all(day => supported.has(day))
   if names_all and names_no_others { return :sound }
-  if named.is_empty() or supported.is_empty() { return :mistaken }
-  if names_no_others { :too_sure } else if names_all { :too_broad } else { :mistaken }
+  if names_no_others and not named.is_empty() { return :too_sure }
+  if names_all and not supported.is_empty() { return :too_broad }
+  match misfits {
+    some(both) if both.named <= both.truth + margin => :fits_as_well(both)
+    else => :mistaken(misfits)
+  }
+}
+
+// Sets a finding beside the truth, if it follows from the volunteer's curves and the clinic's word.
+pub fn weigh(named: [Day], guess: Theory, village: Village) -> Misfits? {
+  spec ranked = rank(village.tally(), guess, village.gatherings)
+  claim (result is not none) == follows_the_evidence(named, guess, village)
+  claim if result is some(misfits) {
+    misfits.truth == Fit(village.tally(), village.truth).misfit
+      and misfits.named == lowest_misfit(named, ranked)
+  }
+
+  tally = village.tally()
+  candidates = rank(tally, guess, village.gatherings)
+  if guess.incubation != village.illness.incubation { return none }
+  if named.is_empty() or not names_the_suspects(named, candidates) { return none }
+  prove any it in candidates { it.trial.gathering.day == named[0] }
+  Misfits { named: try lowest_misfit(named, candidates), truth: Fit(tally, village.truth).misfit }
+}
+
+fn names_the_suspects(named: [Day], ranked: [Candidate]) -> Bool {
+  claim result == every day: Day {
+    named.has(day) == any it in ranked {
+      it.trial.gathering.day == day and it.standing is :best | :unresolved
+    }
+  }
+
+  days = suspects(ranked).map(gathering => gathering.day)
+  days.all(day => named.has(day)) and named.all(day => days.has(day))
+}
+
+fn lowest_misfit(named: [Day], ranked: [Candidate]) -> Size? {
+  claim every it in ranked {
+    if named.has(it.trial.gathering.day) { result is some(lowest) and lowest <= it.trial.misfit }
+  }
+
+  claim if result is some(lowest) {
+    any it in ranked {
+      named.has(it.trial.gathering.day) and it.trial.misfit == lowest
+    }
+  }
+
+  ranked.filter(it => named.has(it.trial.gathering.day)).map(it => it.trial.misfit).min()
 }
 
 // The finding names just what the volunteer's ranking puts forward, with the clinic's incubation.
@@ -42,12 +100,18 @@ pub proof fn good_reasoning_is_never_mistaken(
       and it.trial.misfit <= Fit(village.tally(), village.truth).misfit + 6
   }
 
-  claim mark(named, supported) is not :mistaken
+  claim mark(named, supported, weigh(named, guess, village)) is not :mistaken(_)
 }
 
-expect mark([], []) == :sound
-expect mark([6], [6, 5]) == :too_sure
-expect mark([5, 6], [6]) == :too_broad
-expect mark([5, 7], [5, 6]) == :mistaken
-expect mark([], [6]) == :mistaken
-expect mark([6], []) == :mistaken
+// The misfits leave every other mark as it is.
+pub proof fn only_a_mistaken_mark_is_lifted(named: [Day], supported: [Day], misfits: Misfits?) {
+  claim mark(named, supported, none) is :mistaken(_)
+    or mark(named, supported, misfits) == mark(named, supported, none)
+}
+
+expect mark([], [], none) == :sound
+expect mark([6], [6, 5], none) == :too_sure
+expect mark([5, 6], [6], none) == :too_broad
+expect mark([5, 7], [5, 6], none) == :mistaken(none)
+expect mark([], [6], none) == :mistaken(none)
+expect mark([6], [], none) == :mistaken(none)

@@ -2,7 +2,8 @@
 import widgets/dialog
 import ../casebook
 import ../rules/calendar { Day, Gathering, day_name, names_of }
-import ../rules/finding { Mark }
+import ../rules/finding { Mark, Misfits }
+import ../rules/ranking { margin }
 
 pub view FindingButton() {
   var is_open = false
@@ -75,13 +76,25 @@ view Debrief(mark: Mark, on.close) {
   }
 
   <div class="stack">
-    <h2 class={if mark == :sound { "success" } else { "warning" }} tabindex="-1" autofocus>
+    <h2 class={if mark.earns_tick() { "success" } else { "warning" }} tabindex="-1" autofocus>
       {headline(mark)}
     </h2>
     <dl>
       <div><dt>"You named"</dt><dd>{listed(@named)}</dd></div>
-      <div><dt>"The tally supports"</dt><dd>{listed(@village.fair_suspects())}</dd></div>
+      if mark is not :fits_as_well(_) {
+        <div><dt>"The tally supports"</dt><dd>{listed(@village.fair_suspects())}</dd></div>
+      }
     </dl>
+    match mark {
+      :fits_as_well(misfits) => <Comparison misfits={misfits}>
+        "Your finding fits about as well as the truth, or better, so counting cases can't settle "
+        "it. Ask the sick and the well where they went and what they drank."
+      </Comparison>
+      :mistaken(some(misfits)) => <Comparison misfits={misfits}>
+        "You followed the ranking, but the true curves fit better by more than {margin} points."
+      </Comparison>
+      else => {}
+    }
     <p class="happened">{@village.happened}</p>
     <footer class="row">
       <button class="ghost" on.click={casebook.withdraw_finding()}>"Change my finding"</button>
@@ -91,13 +104,22 @@ view Debrief(mark: Mark, on.close) {
   </div>
 }
 
+view Comparison(misfits: Misfits, children: view()) {
+  <dl>
+    <div><dt>"Your finding's misfit"</dt><dd>"{misfits.named}"</dd></div>
+    <div><dt>"The true curves' misfit"</dt><dd>"{misfits.truth}"</dd></div>
+  </dl>
+  <p>children()</p>
+}
+
 fn listed(gatherings: [Gathering]) -> Text {
   if gatherings.is_empty() { "No gathering" } else { names_of(gatherings.sorted_by(it => it.day)) }
 }
 
 table headline(mark: Mark) -> Str {
-  :sound     => "A sound finding"
-  :too_sure  => "Surer than the tally allows"
-  :too_broad => "The tally can narrow it down further"
-  :mistaken  => "The tally points elsewhere"
+  :sound           => "A sound finding"
+  :fits_as_well(_) => "The tally can't tell these apart"
+  :too_sure        => "Surer than the tally allows"
+  :too_broad       => "The tally can narrow it down further"
+  :mistaken(_)     => "The tally points elsewhere"
 }
