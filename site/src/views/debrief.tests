@@ -1,10 +1,15 @@
-import test_tabs { BrowserTab, css, open_tab }
+import test_tabs { BrowserTab, css, open_blank_tab, open_tab }
 
 with test_tabs
 
 fn tell(tab: BrowserTab, choices: [Str]) {
   for choice in choices { tab.click(choice) }
   tab.click("Tell them")
+}
+
+fn give_finding(tab: BrowserTab, choices: [Str]) {
+  tab.click("Give your finding")
+  tell(tab, choices)
 }
 
 fn debrief(tab: BrowserTab) -> List<Text> { tab.texts(css("dialog h2, dialog dd")) }
@@ -95,11 +100,104 @@ test "a finding that fits as well as the truth isn't told that the tally points 
   tab = open_round_one()
   tab.click("Add a second wave")
   expect tab.texts(css(".verdict b")) == ["Wedding fits best,"]
-  tab.click("Give your finding")
-  tell(tab, [wedding])
+  give_finding(tab, [wedding])
   expect debrief(tab) == ["The tally can't tell these apart", "Wedding", "21", "23"]
   expect tab.has_text(css("dialog"), "It came from a water tank")
   expect tab.has_text(css("dialog"), "the sick and the well where they went and what they drank")
   expect not tab.has_text(css("dialog"), "The tally supports")
   expect tab.count(css(".solved")) == 1
+}
+
+test "a finding keeps its mark and misfits once the true curves are shown, and after a reload" {
+  tab = open_round_one()
+  tab.click("Add a second wave")
+  give_finding(tab, [wedding])
+  tab.click("Show the true curves")
+  expect tab.has_text(css(".score"), "Misfit 23,")
+  tab.reload()
+  tab.click("See what happened")
+  expect debrief(tab) == ["The tally can't tell these apart", "Wedding", "21", "23"]
+  expect tab.count(css(".solved")) == 1
+
+  // Giving it again weighs it against the curves as they are now, under which nothing fits.
+  tab.click("Change my finding")
+  tell(tab, [wedding])
+  expect debrief(tab) == ["The tally points elsewhere", "Wedding", "No gathering"]
+}
+
+test "six points above the truth can't be told apart from it, and seven can" {
+  tab = open_round_one()
+  tab.click("Add a second wave")
+  tab.press_in("Household gap: whole curve", "right")
+  tab.type("Housemates for every 10 first cases", "11")
+  give_finding(tab, [wedding])
+  expect tab.texts(css("dialog dt"))
+    == ["You named", "Your finding's misfit", "The true curves' misfit"]
+  expect debrief(tab) == ["The tally can't tell these apart", "Wedding", "29", "23"]
+
+  tab.click("Change my finding")
+  tab.click("Keep looking")
+  tab.type("Housemates for every 10 first cases", "12")
+  give_finding(tab, [wedding])
+  expect debrief(tab) == ["The tally points elsewhere", "Wedding", "No gathering", "30", "23"]
+  expect tab.has_text(css("dialog"), "the true curves fit better by more than 6 points")
+  expect tab.count(css(".solved")) == 0
+}
+
+test "a finding that the ranking didn't support isn't rescued by later curves" {
+  tab = open_round_one()
+  expect tab.texts(css(".verdict b")) == ["No gathering fits"]
+  give_finding(tab, [wedding])
+  expect debrief(tab) == ["The tally points elsewhere", "Wedding", "No gathering"]
+  tab.press("escape")
+  tab.click("Add a second wave")
+  tab.click("See what happened")
+  expect debrief(tab) == ["The tally points elsewhere", "Wedding", "No gathering"]
+  expect tab.count(css(".solved")) == 0
+}
+
+test "naming more than the ranking supports is still mistaken, and naming none is still sound" {
+  tab = open_round_one()
+  tab.click("Add a second wave")
+  give_finding(tab, [wedding, "Cattle market on Thu 4 March"])
+  expect debrief(tab) == ["The tally points elsewhere", "Cattle market and Wedding", "No gathering"]
+  tab.click("Change my finding")
+  tell(tab, ["None of them"])
+  expect debrief(tab) == ["A sound finding", "No gathering", "No gathering"]
+}
+
+test "a good fit with an incubation that isn't the clinic's is still mistaken" {
+  tab = open_tab("/")
+  tab.type("Incubation from the handbook", "Campylobacter")
+  for _ in 0..4 { tab.press_in("Incubation: whole curve", "right") }
+  expect tab.texts(css(".verdict b")) == ["Council fits best,"]
+  expect tab.texts(css(".ranking .misfit"))[0] == "misfit 15"
+  give_finding(tab, ["Council on Wed 3 March"])
+  expect debrief(tab) == ["The tally points elsewhere", "Council", "Wedding"]
+}
+
+test "with the clinic's incubation, Two Bridges' other marks are given without misfits" {
+  tab = open_tab("/")
+  tab.click("Two Bridges")
+  tab.type("Incubation from the handbook", "Cryptosporidium")
+  give_finding(tab, ["Bridge feast on Sun 7 March"])
+  both = "Saturday market and Bridge feast"
+  expect debrief(tab) == ["Surer than the tally allows", "Bridge feast", both]
+  tab.click("Change my finding")
+  tell(tab, ["Bridge feast on Sun 7 March", "Saturday market on Sat 6 March"])
+  expect debrief(tab) == ["A sound finding", both, both]
+}
+
+test "a finding that was saved without misfits keeps its mark, though its curves fit" {
+  saved = `{"work":[["practice",{"guess":{"exposure":{"first":14,"peak":15,"last":17},`
+    + `"incubation":{"first":2,"peak":4,"last":8},"has_spread":true,`
+    + `"gap":{"first":3,"peak":5,"last":8},"spread_rate":3},"named":[7],"round":1}]]}`
+  tab = open_blank_tab()
+  tab.store(:local, "casebook", saved)
+  tab.visit("/")
+  tab.click("Practice")
+  expect tab.texts(css(".verdict b")) == ["Wedding fits best,"]
+  tab.click("See what happened")
+  expect debrief(tab) == ["The tally points elsewhere", "Wedding", "No gathering"]
+  expect tab.count(css(".solved")) == 0
 }
