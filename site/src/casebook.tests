@@ -1,4 +1,4 @@
-import test_tabs { css, open_blank_tab, open_tab }
+import test_tabs { BrowserTab, css, open_blank_tab, open_tab }
 
 with test_tabs
 
@@ -56,4 +56,46 @@ test "the curves still move when nothing can be saved" {
   tab.click("Kiln Hill")
   tab.click("Naming feast, Sat 6 March")
   expect tab.is_visible("People caught it on Sat 6 March.")
+}
+
+// Under these curves, the Wedding fits Practice round 1 as well as the truth does.
+fn open_round_one() -> BrowserTab {
+  tab = open_tab("/")
+  tab.click("Practice")
+  tab.type("Incubation from the handbook", "E. coli O157")
+  tab.click("Add a second wave")
+  tab
+}
+
+fn name_the_wedding(tab: BrowserTab) {
+  tab.click("Give your finding")
+  tab.click("Wedding on Mon 8 March")
+  tab.click("Tell them")
+  tab.press("escape")
+}
+
+// Leaves things as they'd be if another tab had given the finding while this one was frozen.
+fn sleep_through_finding(tab: BrowserTab) {
+  with_finding = tab.stored(:local, "casebook")
+  tab.click("See what happened")
+  tab.click("Change my finding")
+  tab.press("escape")
+  tab.store(:local, "casebook", with_finding, is_heard: false)
+}
+
+fn is_finding_kept(tab: BrowserTab) -> Bool {
+  if not tab.is_visible("See what happened") { return false }
+  tab.click("See what happened")
+  shown = tab.texts(css("dialog h2, dialog dd"))
+  tab.press("escape")
+  shown == ["The tally can't tell these apart", "Wedding", "21", "23"]
+}
+
+test "moving a curve in a tab that slept through a finding doesn't erase it" {
+  tab = open_round_one()
+  name_the_wedding(tab)
+  sleep_through_finding(tab)
+  tab.press_in("Incubation: peak", "right")
+  tab.reload()
+  expect is_finding_kept(tab)
 }
