@@ -99,3 +99,36 @@ test "moving a curve in a tab that slept through a finding doesn't erase it" {
   tab.reload()
   expect is_finding_kept(tab)
 }
+
+// The controls that change the curves, and the ways in which a tab can disagree with what's saved.
+type Control = exposure | incubation | gap | handbook | rate | spread | pin | ranking | map
+type Trouble = nothing | asleep | storage_full
+
+fn use_control(tab: BrowserTab, control: Control) {
+  match control {
+    :exposure => tab.press_in("Exposure: whole curve", "left")
+    :incubation => tab.press_in("Incubation: whole curve", "right")
+    :gap => tab.press_in("Household gap: whole curve", "right")
+    :handbook => tab.type("Incubation from the handbook", "Shigella")
+    :rate => tab.type("Housemates for every 10 first cases", "12")
+    :spread => tab.click("Add a second wave")
+    :pin => tab.click("Harvest feast, Fri 12 March")
+    :ranking => tab.click(css(".ranking li:last-child button"))
+    :map => tab.click(css(`[data-tip^="Wed 3 March + 7 days"]`))
+  }
+}
+
+test "no change to the curves changes a finding's mark or its misfits" {
+  set_time_limit(120s)
+  trouble = each(Trouble.nothing, Trouble.asleep, Trouble.storage_full)
+  tab = open_round_one()
+  tab.set_storage_full(trouble == :storage_full)
+  name_the_wedding(tab)
+  for control in Control.all {
+    if trouble == :asleep { sleep_through_finding(tab) }
+    curves = tab.texts(css(".curves .hint"))
+    use_control(tab, control)
+    expect tab.texts(css(".curves .hint")) != curves
+    expect is_finding_kept(tab)
+  }
+}
