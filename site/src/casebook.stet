@@ -61,8 +61,12 @@ pub fn set_spread(has_spread: Bool) { set_guess(Theory { ..@guess, has_spread })
 
 pub fn set_spread_rate(spread_rate: SpreadRate) { set_guess(Theory { ..@guess, spread_rate }) }
 
+// This writes only the curves, since another tab may have saved a finding that this one missed.
 pub fn set_guess(next: Theory) {
-  if next != @guess { save(@place, Work { ..@work, guess: next }) }
+  at = @place
+  if next != @guess {
+    @saved.change(it => it.work.get_or_insert(at, Work {}).guess = next)
+  }
 }
 
 pub fn give_finding(days: [Day]) {
