@@ -17,7 +17,18 @@ pub fn Mark.earns_tick(self) -> Bool { self is :sound | :fits_as_well(_) }
 // Each gathering is known by its day. To name none is to say that no gathering explains the tally.
 // `misfits` is what `weigh` said when the finding was given.
 pub fn mark(named: [Day], supported: [Day], misfits: Misfits?) -> Mark {
+  spec leaves_one_out = any day in supported { not named.has(day) }
+  spec adds_another = any day in named { not supported.has(day) }
   claim (result == :sound) == every day: Day { named.has(day) == supported.has(day) }
+
+  // Too sure is some of the suspects and nobody else. Too broad is all of them and somebody else.
+  claim (result == :too_sure) == (named.size > 0 and leaves_one_out and not adds_another)
+  claim (result == :too_broad) == (supported.size > 0 and adds_another and not leaves_one_out)
+
+  // Nobody is told that they were on the right track unless they named a real suspect.
+  claim if result is :too_sure | :too_broad {
+    any day in named { supported.has(day) }
+  }
 
   // A finding that's clearly worse than the truth never passes, and the debrief can say why.
   claim if result is :fits_as_well(shown) { misfits == shown and shown.named <= shown.truth + 6 }

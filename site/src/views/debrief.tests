@@ -37,6 +37,14 @@ test "naming the true source alone is too sure when the tally can't single it ou
   expect debrief(tab)[0] == "A sound finding"
 }
 
+test "naming an innocent gathering beside the source is too broad, and earns no tick" {
+  tab = open_tab("/")
+  give_finding(tab, ["Tuesday market on Tue 9 March", "Wedding on Sun 7 March"])
+  expect debrief(tab)
+    == ["The tally can narrow it down further", "Wedding and Tuesday market", "Wedding"]
+  expect tab.count(css(".solved")) == 0
+}
+
 test "a finding can't be blank, or name both a gathering and none" {
   tab = open_tab("/")
   tab.click("Give your finding")
