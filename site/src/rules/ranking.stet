@@ -17,17 +17,78 @@ pub data Candidate { trial: Trial, standing: Standing, similar: List<Gathering> 
 
 // What a ranking lets someone say about where the outbreak began.
 pub fn suspects(ranking: [Candidate]) -> List<Gathering> {
+  claim result.size == ranking.count(it => it.standing is :best | :unresolved)
+  claim every gathering: Gathering {
+    result.has(gathering) == any it in ranking {
+      it.trial.gathering == gathering and it.standing is :best | :unresolved
+    }
+  }
+
   ranking.filter(it => it.standing is :best | :unresolved).map(it => it.trial.gathering)
 }
 
 // Each gathering takes the place of the theory's exposure, and keeps its incubation and spread.
 pub fn rank(tally: Tally, theory: Theory, gatherings: [Gathering]) -> List<Candidate> {
-  claim is_permutation(
-    result.map(it => it.trial),
-    gatherings.map(gathering => try_out(tally, theory, gathering)),
-  )
+  spec trials = gatherings.map(gathering => try_out(tally, theory, gathering))
+  spec limit = tally.counts.count(count => count is :counted(_)) * 5 / 4
+
+  // Every gathering is listed once, with the best fit first.
+  claim is_permutation(result.map(it => it.trial), trials)
+  claim every i in 1..result.size { result[i - 1].trial.misfit <= result[i].trial.misfit }
+
+  claim every one in result { names_just_its_rivals(one.trial, one.similar, trials) }
+  claim every one in result { deserves(one.trial, one.standing, trials, limit) }
+
+  // Nobody's feast is singled out unless it fits closely, and clearly beats every other.
+  claim every one in result {
+    if one.standing is :best {
+      one.trial.explained != 0 and one.trial.misfit <= limit and every other in trials {
+        other.gathering == one.trial.gathering or other.misfit > one.trial.misfit + 6
+      }
+    }
+  }
+
+  // Nor is one suspected while another, which explains cases and fits as well, is let off.
+  claim every one in result {
+    every other in result {
+      if one.standing is :best | :unresolved and other.trial.misfit <= one.trial.misfit {
+        other.standing is :best | :unresolved | :explains_nothing
+      }
+    }
+  }
 
   judge(gatherings.map(gathering => try_out(tally, theory, gathering)), close_fit_limit(tally))
+}
+
+// The claims use this in place of `are_similar`, so that a slip there can't change them too.
+spec fn are_rivals(one: Trial, other: Trial) -> Bool {
+  one.gathering != other.gathering and -6 <= one.misfit - other.misfit <= 6
+}
+
+spec fn names_just_its_rivals(trial: Trial, similar: [Gathering], trials: [Trial]) -> Bool {
+  names_all = every other in trials {
+    if are_rivals(trial, other) { similar.has(other.gathering) }
+  }
+
+  names_all and every named in similar {
+    any other in trials { other.gathering == named and are_rivals(trial, other) }
+  }
+}
+
+// What each standing means. Just one of them is true of any trial.
+spec fn deserves(trial: Trial, standing: Standing, trials: [Trial], limit: Int) -> Bool {
+  explains = trial.explained != 0
+  is_close = trial.misfit <= limit
+  is_unbeaten = every other in trials { trial.misfit <= other.misfit + 6 }
+  has_rival = any other in trials { are_rivals(trial, other) }
+  has_close_rival = any other in trials { are_rivals(trial, other) and other.misfit <= limit }
+  match standing {
+    :best => explains and is_unbeaten and is_close and not has_rival
+    :unresolved => explains and is_unbeaten and if is_close { has_rival } else { has_close_rival }
+    :less_likely => explains and is_close and not is_unbeaten
+    :poor => explains and not is_close and not (is_unbeaten and has_close_rival)
+    :explains_nothing => not explains
+  }
 }
 
 fn try_out(tally: Tally, theory: Theory, gathering: Gathering) -> Trial {
@@ -43,30 +104,9 @@ fn try_out(tally: Tally, theory: Theory, gathering: Gathering) -> Trial {
 }
 
 fn judge(trials: [Trial], limit: Size) -> List<Candidate> {
-  // Every gathering is listed once, with the best fit first.
   claim is_permutation(result.map(it => it.trial), trials)
-  claim every i in 1..result.size { result[i - 1].trial.misfit <= result[i].trial.misfit }
-
-  // This carries the claim on `standing_of` through to the list.
-  claim every one in result { one.standing == standing_of(one.trial, trials, limit) }
-
-  // Wherever two fits are similar, each names the other.
-  claim every one in result {
-    every other in trials {
-      if other.gathering != one.trial.gathering and (other.misfit - one.trial.misfit).abs() <= 6 {
-        one.similar.has(other.gathering)
-      }
-    }
-  }
-
-  // Nobody's feast is singled out unless it fits closely, and clearly beats every other.
-  claim every one in result {
-    if one.standing is :best {
-      one.trial.explained != 0 and one.trial.misfit <= limit and every other in trials {
-        other.gathering == one.trial.gathering or other.misfit > one.trial.misfit + 6
-      }
-    }
-  }
+  claim every one in result { names_just_its_rivals(one.trial, one.similar, trials) }
+  claim every one in result { deserves(one.trial, one.standing, trials, limit) }
 
   trials.sorted_by(trial => trial.misfit).map(trial => Candidate {
     trial,
@@ -76,15 +116,8 @@ fn judge(trials: [Trial], limit: Size) -> List<Candidate> {
 }
 
 fn standing_of(trial: Trial, trials: [Trial], limit: Size) -> Standing {
-  // A close fit that nothing clearly beats is always a suspect, and is unresolved if it has a
-  // rival.
-  spec is_unbeaten = every other in trials { trial.misfit <= other.misfit + 6 }
-  spec has_rival = any other in trials {
-    other.gathering != trial.gathering and other.misfit <= trial.misfit + 6
-  }
-
-  claim if trial.explained > 0 and trial.misfit <= limit and is_unbeaten {
-    result == if has_rival { :unresolved } else { :best }
+  claim every standing: Standing {
+    (result == standing) == deserves(trial, standing, trials, limit)
   }
 
   if trial.explained == 0 { return :explains_nothing }
@@ -99,6 +132,8 @@ fn standing_of(trial: Trial, trials: [Trial], limit: Size) -> Standing {
 }
 
 fn similar_to(trial: Trial, trials: [Trial]) -> List<Gathering> {
+  claim names_just_its_rivals(trial, result, trials)
+
   trials.filter(other => are_similar(trial, other)).map(other => other.gathering)
 }
 

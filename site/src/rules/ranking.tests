@@ -24,6 +24,9 @@ expect standings([27, 20, 43]) == [:best, :less_likely, :poor]
 expect standings([42]) == [:best]
 expect standings([43, 90]) == [:poor, :poor]
 expect standings([41, 44]) == [:unresolved, :unresolved]
+expect standings([42, 48, 49]) == [:unresolved, :unresolved, :poor]
+expect standings([43, 44]) == [:poor, :poor]
+expect standings([30, 36, 42]) == [:unresolved, :unresolved, :less_likely]
 
 test "similar fits name each other further down the list too" {
   expect judged([10, 60, 65, 70]).map(it => it.similar.map(other => other.day))
