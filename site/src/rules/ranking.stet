@@ -15,6 +15,10 @@ pub type Standing = best | unresolved | less_likely | poor | explains_nothing
 // `similar` lists the other gatherings that can't be ranked above or below this one.
 pub data Candidate { trial: Trial, standing: Standing, similar: List<Gathering> }
 
+// `tied` is a lone suspect that still has rivals, as when a gathering that explains nobody fits
+// about as well.
+pub type Verdict = nothing_fits | best(Gathering) | tied(Candidate) | several(List<Gathering>)
+
 // What a ranking lets someone say about where the outbreak began.
 pub fn suspects(ranking: [Candidate]) -> List<Gathering> {
   claim result.size == ranking.count(it => it.standing is :best | :unresolved)
@@ -25,6 +29,25 @@ pub fn suspects(ranking: [Candidate]) -> List<Gathering> {
   }
 
   ranking.filter(it => it.standing is :best | :unresolved).map(it => it.trial.gathering)
+}
+
+// What the ranking amounts to, for the sentence above it.
+pub fn verdict(ranking: [Candidate]) -> Verdict {
+  spec named = suspects(ranking)
+  claim match result {
+    :nothing_fits => named.size == 0
+    :best(gathering) => named == [gathering] and any it in ranking {
+      it.trial.gathering == gathering and it.standing is :best
+    }
+    :tied(one) => named == [one.trial.gathering] and ranking.has(one) and one.standing is :unresolved
+    :several(gatherings) => gatherings == named and named.size > 1
+  }
+
+  match ranking.filter(it => it.standing is :best | :unresolved) {
+    [] => :nothing_fits
+    [only] => if only.standing is :best { :best(only.trial.gathering) } else { :tied(only) }
+    else => :several(suspects(ranking))
+  }
 }
 
 // Each gathering takes the place of the theory's exposure, and keeps its incubation and spread.
@@ -58,6 +81,16 @@ pub fn rank(tally: Tally, theory: Theory, gatherings: [Gathering]) -> List<Candi
   }
 
   judge(gatherings.map(gathering => try_out(tally, theory, gathering)), close_fit_limit(tally))
+}
+
+// The page never announces that one gathering fits best while another fits about as well.
+pub proof fn a_similar_fit_is_never_passed_over(tally: Tally, theory: Theory, gatherings: [Gathering]) {
+  claim if verdict(rank(tally, theory, gatherings)) is :best(blamed) {
+    every other in gatherings {
+      other == blamed
+        or try_out(tally, theory, other).misfit > try_out(tally, theory, blamed).misfit + 6
+    }
+  }
 }
 
 // The claims use this in place of `are_similar`, so that a slip there can't change them too.

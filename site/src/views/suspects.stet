@@ -7,22 +7,28 @@ import ./debrief { FindingButton }
 import ./occasion_icon { OccasionIcon }
 
 pub view SuspectsPanel() {
-  live leaders = ranking.suspects(casebook.candidates)
+  live verdict = ranking.verdict(casebook.candidates)
 
   <section class="panel">
     <header><h2>"Which gathering?"</h2></header>
     <p
       class="verdict"
-      class.one={@leaders.size == 1}
-      class.several={@leaders.size > 1}
+      class.one={@verdict is :best(_)}
+      class.several={@verdict is :tied(_) | :several(_)}
       role="status"
     >
-      match @leaders {
-        [] => <span><b>"No gathering fits"</b> " with this incubation and spread."</span>
-        [only] => <span>
+      match @verdict {
+        :nothing_fits => <span><b>"No gathering fits"</b> " with this incubation and spread."</span>
+        :best(only) => <span>
           <b>"{only.name} fits best,"</b> " if your incubation and spread are right."
         </span>
-        else => <span><b>"Unresolved."</b> " {names_of(@leaders)} fit about equally well."</span>
+        :tied(only) => <span>
+          <b>"Unresolved."</b>
+          " {only.trial.gathering.name} fits about as well as {names_of(only.similar)}."
+        </span>
+        :several(leaders) => <span>
+          <b>"Unresolved."</b> " {names_of(leaders)} fit about equally well."
+        </span>
       }
     </p>
     <ol class="ranking" aria-label="Gatherings, with the best fit first">

@@ -1,4 +1,4 @@
-import test_tabs { css, open_tab }
+import test_tabs { css, open_blank_tab, open_tab }
 
 with test_tabs
 
@@ -43,6 +43,21 @@ test "two gatherings with similar fits are both unresolved" {
     == ["Unresolved. Bridge feast and Saturday market fit about equally well."]
   expect tab.texts(css(".ranking .badge"))[..3] == ["Unresolved", "Unresolved", "Poor fit"]
   expect tab.texts(css(".misfit"))[..2] == ["misfit 12", "misfit 16"]
+}
+
+// This round's source was the Cattle market, and the day after it wasn't counted.
+test "a lone suspect isn't called the best when a gathering that explains nobody fits as well" {
+  tab = open_blank_tab()
+  tab.store(:local, "casebook", `{"work":[["practice",{"round":847}]]}`)
+  tab.visit("/")
+  tab.click("Practice")
+  tab.press_in("Incubation: start", "home")
+  tab.press_in("Incubation: end", "home")
+  expect tab.texts(css(".ranking .badge"))[..2] == ["Unresolved", "Explains none"]
+  expect tab.texts(css(".misfit"))[..2] == ["misfit 30", "misfit 31"]
+  rivals = "Wedding, Cattle market, Fish market and Harvest feast"
+  expect tab.texts(css(".verdict.several"))
+    == ["Unresolved. Naming feast fits about as well as {rivals}."]
 }
 
 test "each bar is as long as the share of cases that its gathering could explain" {
