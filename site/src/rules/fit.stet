@@ -8,7 +8,14 @@ import ./theory { Theory }
 pub const stray_cases_a_day = 0.15
 
 // `room` is the most cases that the theory could give on this day, allowing for chance.
-pub data DayFit { key day: Day, count: Count, first_wave: F64, second_wave: F64, room: Size }
+pub type DayFit {
+  pub readonly key day: Day,
+  pub readonly count: Count,
+  pub readonly first_wave: F64,
+  pub readonly second_wave: F64,
+  room: Size,
+}
+  claim @room == room_for(@first_wave + @second_wave)
 
 // `misfit` is the Poisson deviance, in whole points. Lower is better.
 pub data Fit { days: List<DayFit>, misfit: Size }
@@ -20,6 +27,10 @@ pub fn DayFit.explained(self) -> Size { min(@count.known_cases(), @room) }
 pub fn DayFit.unexplained(self) -> Size {
   claim result + @explained() == @count.known_cases()
 
+  // No case is shown as unexplained on a day that has no more of them than were expected.
+  claim if F64(@count.known_cases()) <= @expected() <= 1e12 { result == 0 }
+
+  proof room_covers_the_expected(@count.known_cases(), @expected(), @room)
   max(@count.known_cases() - @room, 0)
 }
 
@@ -43,6 +54,17 @@ pub fn Fit.new(tally: Tally, theory: Theory) -> Fit {
   claim every fitted in result.days {
     if fitted.day <= theory.exposure.first { fitted.expected() == 0.0 and fitted.explained() == 0 }
   }
+
+  // Each day expects what the theory's waves give it, and explains all the cases that they allow.
+  spec sized = theory.waves(likeliest_size(tally, theory))
+  claim every day, fitted in result.days {
+    identical(fitted.first_wave, sized.first[day])
+      and identical(fitted.second_wave, sized.second[day])
+      and fitted.explained()
+        == min(tally.counts[day].known_cases(), room_for(sized.first[day] + sized.second[day]))
+  }
+
+  claim result.explained() + result.unexplained() == tally.onsets.size
 
   waves = theory.waves(likeliest_size(tally, theory))
   var days = List<DayFit>()
@@ -70,6 +92,11 @@ pub fn close_fit_limit(tally: Tally) -> Size { tally.counted_days() * 5 / 4 }
 
 // Two standard deviations above what's expected, which chance passes on about one day in forty.
 fn room_for(expected: F64) -> Size {
+  claim if expected <= 0.0 { result == 0 }
+  claim if 0.0 < expected <= 1e12 {
+    (F64(result) - (expected + 2.0 * expected.sqrt())).abs() <= 0.51
+  }
+
   if expected <= 0.0 { return 0 }
   whole(expected + 2.0 * expected.sqrt())
 }
@@ -101,4 +128,15 @@ fn is_too_small(size: F64, shares: [F64], tally: Tally) -> Bool {
   }
 
   slope > 0.0
+}
+
+proof fn room_covers_the_expected(cases: Size, expected: F64, room: Size) {
+  require room == room_for(expected)
+  claim if F64(cases) <= expected <= 1e12 { cases <= room }
+
+  if 0.0 < expected <= 1e12 and F64(cases) <= expected {
+    prove 0.0 <= expected.sqrt() <= 2e6
+    prove expected + 2.0 * expected.sqrt() >= expected - 0.01
+    prove F64(room) >= expected - 0.6
+  }
 }

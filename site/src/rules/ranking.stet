@@ -1,5 +1,6 @@
 // Tries each gathering as the day of exposure, and says which of them the tally can tell apart.
 import ./calendar { Day, Gathering, day_count }
+import ./curve { Curve }
 import ./fit { Fit, close_fit_limit }
 import ./tally { Tally }
 import ./theory { Theory }
@@ -36,10 +37,10 @@ pub fn verdict(ranking: [Candidate]) -> Verdict {
   spec named = suspects(ranking)
   claim match result {
     :nothing_fits => named.size == 0
-    :best(gathering) => named == [gathering] and any it in ranking {
-      it.trial.gathering == gathering and it.standing is :best
-    }
-    :tied(one) => named == [one.trial.gathering] and ranking.has(one) and one.standing is :unresolved
+    :best(gathering) => named == [gathering]
+      and any it in ranking { it.trial.gathering == gathering and it.standing is :best }
+    :tied(one) =>
+      named == [one.trial.gathering] and ranking.has(one) and one.standing is :unresolved
     :several(gatherings) => gatherings == named and named.size > 1
   }
 
@@ -80,11 +81,24 @@ pub fn rank(tally: Tally, theory: Theory, gatherings: [Gathering]) -> List<Candi
     }
   }
 
-  judge(gatherings.map(gathering => try_out(tally, theory, gathering)), close_fit_limit(tally))
+  tried = gatherings.map(gathering => try_out(tally, theory, gathering))
+
+  // A gathering has just one misfit, so two fits that differ are always of different gatherings.
+  prove every one in tried {
+    every other in tried {
+      one.gathering != other.gathering or one.misfit == other.misfit
+    }
+  }
+
+  judge(tried, close_fit_limit(tally))
 }
 
 // The page never announces that one gathering fits best while another fits about as well.
-pub proof fn a_similar_fit_is_never_passed_over(tally: Tally, theory: Theory, gatherings: [Gathering]) {
+pub proof fn a_similar_fit_is_never_passed_over(
+  tally: Tally,
+  theory: Theory,
+  gatherings: [Gathering],
+) {
   claim if verdict(rank(tally, theory, gatherings)) is :best(blamed) {
     every other in gatherings {
       other == blamed
@@ -125,14 +139,19 @@ spec fn deserves(trial: Trial, standing: Standing, trials: [Trial], limit: Int) 
 }
 
 fn try_out(tally: Tally, theory: Theory, gathering: Gathering) -> Trial {
-  claim result.gathering == gathering
+  spec that_day = Curve { first: gathering.day, peak: gathering.day, last: gathering.day }
+  spec tried = Fit(tally, Theory { ..theory, exposure: that_day })
+  claim result.gathering == gathering and result.misfit == tried.misfit
+  claim result.explained == tried.days.sum(fitted => fitted.explained())
+  claim result.too_early == tally.onsets.values().count(onset => onset <= gathering.day)
 
   // A gathering is never credited with more cases than began after it.
   claim result.explained <= tally.counts[gathering.day + 1..].sum(count => count.known_cases())
+  claim 0 <= result.explained <= tally.onsets.size - result.too_early
 
   fit = Fit(tally, theory.exposed_on(gathering.day))
   proof explained_only_after(fit, tally, gathering.day, 0)
-  too_early = tally.counts[..gathering.day + 1].sum(count => count.known_cases())
+  too_early = tally.ill_by(gathering.day)
   Trial { gathering, misfit: fit.misfit, explained: fit.explained(), too_early }
 }
 

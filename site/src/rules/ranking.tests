@@ -41,6 +41,12 @@ test "the gathering one incubation before the peak comes first" {
   expect suspects(ranking) == [feast(5)]
 }
 
+test "a gathering explains the cases from the day after it to its longest incubation" {
+  theory = Theory { exposure: Curve.on(0), incubation: Curve(1, 2, 3) }
+  [only] = rank(tally_from(4, [1, 2, 3, 12, 3, 1]), theory, [feast(5)]) else panic("one was given")
+  expect (only.trial.too_early, only.trial.explained) == (3, 18)
+}
+
 test "a village with no illness has no suspects" {
   theory = Theory { exposure: Curve.on(0), incubation: Curve(2, 3, 4) }
   expect suspects(rank(Tally([], []), theory, [feast(5)])) == []

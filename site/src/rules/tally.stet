@@ -46,6 +46,14 @@ pub fn Tally.new(reports: [Report], skipped: [Day]) -> Tally {
 
 pub fn Tally.total(self) -> Size { @onsets.size }
 
+// How many people had fallen ill by the end of a day.
+pub fn Tally.ill_by(self, day: Day) -> Int {
+  claim result == @onsets.values().count(onset => onset <= day)
+
+  proof first_days_add_up(@counts, @onsets.values(), day + 1)
+  @counts[..day + 1].sum(count => count.known_cases())
+}
+
 pub fn Tally.missing_days(self) -> Size { @counts.count(count => count is :missing) }
 
 pub fn Tally.counted_days(self) -> Size { @counts.count(count => count is not :missing) }
@@ -77,4 +85,20 @@ fn count_by_day(onsets: [Day], skipped: [Day]) -> List<Count> {
   }
 
   counts
+}
+
+// By induction on the number of days.
+proof fn first_days_add_up(counts: [Count], onsets: [Day], days: Int) {
+  require 0 <= days <= counts.size
+  require every day in 0..days {
+    counts[day].known_cases() == onsets.count(onset => onset == day)
+  }
+
+  claim counts[..days].sum(count => count.known_cases()) == onsets.count(onset => onset < days)
+
+  if days > 0 {
+    first_days_add_up(counts, onsets, days - 1)
+    prove onsets.count(onset => onset < days)
+      == onsets.count(onset => onset < days - 1) + onsets.count(onset => onset == days - 1)
+  }
 }

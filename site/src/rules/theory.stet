@@ -53,6 +53,11 @@ pub fn Theory.waves(self, size: F64) -> Waves {
     if day <= @earliest_onset() { result.second[day] == 0.0 }
   }
 
+  // Nor does the exposure itself make anyone ill once the longest has.
+  claim every day in 0..day_count {
+    if day > @exposure.last + @incubation.last { result.first[day] == 0.0 }
+  }
+
   claim if not @has_spread {
     every cases in result.second { cases == 0.0 }
   }
@@ -71,7 +76,9 @@ pub fn Theory.waves(self, size: F64) -> Waves {
 // `people` has a number for each day from `start`. Each is shared out over the days of the delay.
 fn add_delayed(edit wave: [F64], people: [F64], start: Int, delay: Curve) {
   claim every day in 0..wave.size {
-    if day < start + delay.first { identical(wave[day], old wave[day]) }
+    if day < start + delay.first or day >= start + people.size + delay.last {
+      identical(wave[day], old wave[day])
+    }
   }
 
   shares = delay.shares()
