@@ -1,7 +1,7 @@
 // Lays a theory over a tally, and measures how well they agree.
 import ./calendar { Day, day_count }
 import ./tally { Count, Tally }
-import ./theory { Theory }
+import ./theory { Theory, Waves }
 
 // A village has about one unrelated case a week. Without this, a single stray case would rule out
 // every theory that didn't reach it.
@@ -19,6 +19,9 @@ pub type DayFit {
 
 // `misfit` is the Poisson deviance, in whole points. Lower is better.
 pub data Fit { days: List<DayFit>, misfit: Size }
+
+// A day that was counted, and the share of the exposure's size that a theory expects on it.
+data Observation { cases: Size, share: F64 }
 
 pub fn DayFit.expected(self) -> F64 { @first_wave + @second_wave }
 
@@ -38,6 +41,11 @@ pub fn DayFit.misfit(self) -> F64 {
   // A missing day is evidence of nothing, whatever was expected on it.
   claim if @count is :missing { result == 0.0 }
 
+  // A day with no cases is evidence, and costs more the more that was expected.
+  claim if @count is :counted(0) and 0.0 <= @expected() <= 1e12 {
+    result >= 2.0 * @expected() + 0.29
+  }
+
   :counted(cases) = @count else return 0.0
   (seen, expected) = (F64(cases), @expected() + stray_cases_a_day)
   surprise = if cases == 0 { 0.0 } else { seen * (seen / expected).ln() }
@@ -56,7 +64,7 @@ pub fn Fit.new(tally: Tally, theory: Theory) -> Fit {
   }
 
   // Each day expects what the theory's waves give it, and explains all the cases that they allow.
-  spec sized = theory.waves(likeliest_size(tally, theory))
+  spec sized = theory.waves(likeliest_size(tally.total(), observations(tally, theory.waves(1.0))))
   claim every day, fitted in result.days {
     identical(fitted.first_wave, sized.first[day])
       and identical(fitted.second_wave, sized.second[day])
@@ -64,9 +72,13 @@ pub fn Fit.new(tally: Tally, theory: Theory) -> Fit {
         == min(tally.counts[day].known_cases(), room_for(sized.first[day] + sized.second[day]))
   }
 
+  // The misfit adds up every day that was counted, and no other.
+  claim result.misfit
+    == whole(result.days.filter(it => it.count is not :missing).sum(it => it.misfit()))
+
   claim result.explained() + result.unexplained() == tally.onsets.size
 
-  waves = theory.waves(likeliest_size(tally, theory))
+  waves = theory.waves(likeliest_size(tally.total(), observations(tally, theory.waves(1.0))))
   var days = List<DayFit>()
   for day, count in tally.counts {
     (first_wave, second_wave) = (waves.first[day], waves.second[day])
@@ -79,7 +91,7 @@ pub fn Fit.new(tally: Tally, theory: Theory) -> Fit {
     })
   }
 
-  Fit { misfit: whole(days.sum(fitted => fitted.misfit())), days }
+  Fit { misfit: whole(days.filter(it => it.count is :counted(_)).sum(it => it.misfit())), days }
 }
 
 pub fn Fit.explained(self) -> Int { @days.sum(fitted => fitted.explained()) }
@@ -107,27 +119,54 @@ fn whole(number: F64) -> Size { number.round().to_int_clamped(0, 1 << 48) }
 // third of the tally, or a curve that missed the cases would shrink to nothing and couldn't be
 // seen. It's at most twice the tally, or a theory could hide thousands of cases in the missing
 // days.
-fn likeliest_size(tally: Tally, theory: Theory) -> F64 {
-  waves = theory.waves(1.0)
-  shares = List.filled_by(day_count, day => waves.first[day] + waves.second[day])
-  var low = F64(tally.total()) / 3.0, high = 2.0 * F64(tally.total())
+fn likeliest_size(total: Size, counted: [Observation]) -> F64 {
+  var low = F64(total) / 3.0, high = 2.0 * F64(total)
   for _ in 0..20 {
     middle = (low + high) / 2.0
-    if is_too_small(middle, shares, tally) { low = middle } else { high = middle }
+    if is_too_small(middle, counted) { low = middle } else { high = middle }
   }
 
   low
 }
 
 // Whether the log of the likelihood is still rising at this size.
-fn is_too_small(size: F64, shares: [F64], tally: Tally) -> Bool {
-  var slope = 0.0
-  for day, share in shares {
-    :counted(cases) = tally.counts[day] else continue
-    slope += share * (F64(cases) / (size * share + stray_cases_a_day) - 1.0)
+fn is_too_small(size: F64, counted: [Observation]) -> Bool {
+  counted.sum(it => it.share * (F64(it.cases) / (size * it.share + stray_cases_a_day) - 1.0)) > 0.0
+}
+
+// `unit` is the waves that would follow from one person's exposure.
+fn observations(tally: Tally, unit: Waves) -> List<Observation> {
+  proved require unit.first.size == day_count and unit.second.size == day_count
+
+  // There's one for each day that was counted, even if nobody fell ill, and none for a missing day.
+  spec counted_days = range_list(0, day_count).filter(day => tally.counts[day] is :counted(_))
+  claim identical(result, counted_days.map(day => Observation {
+    cases: tally.counts[day].known_cases(),
+    share: unit.first[day] + unit.second[day],
+  }))
+
+  var counted = List<Observation>()
+  for day, count in tally.counts {
+    :counted(cases) = count else continue
+    counted.push(Observation { cases, share: unit.first[day] + unit.second[day] })
   }
 
-  slope > 0.0
+  counted
+}
+
+// However many cases a theory puts on the missing days, its wave is given the same size.
+pub proof fn missing_days_dont_size_the_wave(tally: Tally, one: Waves, other: Waves) {
+  require [one.first, one.second, other.first, other.second].all(wave => wave.size == day_count)
+  require every day, count in tally.counts {
+    count is :missing
+      or (identical(one.first[day], other.first[day])
+        and identical(one.second[day], other.second[day]))
+  }
+
+  claim identical(
+    likeliest_size(tally.total(), observations(tally, one)),
+    likeliest_size(tally.total(), observations(tally, other)),
+  )
 }
 
 proof fn room_covers_the_expected(cases: Size, expected: F64, room: Size) {
