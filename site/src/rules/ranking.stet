@@ -73,23 +73,9 @@ pub fn rank(tally: Tally, theory: Theory, gatherings: [Gathering]) -> List<Candi
   }
 
   // Nor is one suspected while another, which explains cases and fits as well, is let off.
-  claim every one in result {
-    every other in result {
-      if one.standing is :best | :unresolved and other.trial.misfit <= one.trial.misfit {
-        other.standing is :best | :unresolved | :explains_nothing
-      }
-    }
-  }
+  claim lets_off_no_better_fit(result)
 
   tried = gatherings.map(gathering => try_out(tally, theory, gathering))
-
-  // A gathering has just one misfit, so two fits that differ are always of different gatherings.
-  prove every one in tried {
-    every other in tried {
-      one.gathering != other.gathering or one.misfit == other.misfit
-    }
-  }
-
   judge(tried, close_fit_limit(tally))
 }
 
@@ -119,6 +105,18 @@ spec fn names_just_its_rivals(trial: Trial, similar: [Gathering], trials: [Trial
 
   names_all and every named in similar {
     any other in trials { other.gathering == named and are_rivals(trial, other) }
+  }
+}
+
+spec fn lets_off_no_better_fit(ranking: [Candidate]) -> Bool {
+  opaque
+
+  every one in ranking {
+    every other in ranking {
+      if one.standing is :best | :unresolved and other.trial.misfit <= one.trial.misfit {
+        other.standing is :best | :unresolved | :explains_nothing
+      }
+    }
   }
 }
 
@@ -156,9 +154,16 @@ fn try_out(tally: Tally, theory: Theory, gathering: Gathering) -> Trial {
 }
 
 fn judge(trials: [Trial], limit: Size) -> List<Candidate> {
+  proved require every one in trials {
+    every other in trials {
+      one.gathering != other.gathering or one.misfit == other.misfit
+    }
+  }
+
   claim is_permutation(result.map(it => it.trial), trials)
   claim every one in result { names_just_its_rivals(one.trial, one.similar, trials) }
   claim every one in result { deserves(one.trial, one.standing, trials, limit) }
+  claim lets_off_no_better_fit(result)
 
   trials.sorted_by(trial => trial.misfit).map(trial => Candidate {
     trial,
