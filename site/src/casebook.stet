@@ -1,34 +1,14 @@
 // The page's state: which village is open, and the volunteer's work on each.
-import json { Json }
 import storage
 import widgets/toasts
-import ./rules/calendar { Day, march }
+import ./rules/calendar { Day }
 import ./rules/curve { Curve }
-import ./rules/finding { Mark, Misfits }
+import ./rules/finding { Mark }
 import ./rules/fit { Fit }
 import ./rules/places { Place }
 import ./rules/ranking { rank }
 import ./rules/theory { Part, SpreadRate, Theory }
-
-// This is wrong for every village, so there's always something to drag.
-const first_guess = Theory {
-  exposure: Curve(march(15), march(16), march(18)),
-  incubation: Curve(3, 5, 7),
-}
-
-// `named` has the days of the gatherings in the volunteer's finding, once they've given one.
-// `misfits` is noted at that moment, so that moving the curves afterward can't change the mark.
-data Work {
-  guess: Theory = first_guess,
-  named: List<Day>? = none,
-  misfits: Misfits? = none,
-  round: Int = 1,
-}
-
-Work is Json
-
-data Casebook { work: Map<Place, Work> = Map() }
-Casebook is Json
+import ./rules/work { Casebook, Work }
 
 live saved = storage.slot("casebook", Casebook {})
 
@@ -36,7 +16,7 @@ live saved = storage.slot("casebook", Casebook {})
 live opened = storage.slot("village", Place.alder_ford, area: :session)
 
 pub live place = @opened.value
-live work = @saved.value.work.get(@place) else Work {}
+live work = @saved.value.work_on(@place)
 
 pub live round = @work.round
 pub live guess = @work.guess
@@ -75,12 +55,7 @@ pub fn give_finding(days: [Day]) {
 
 pub fn withdraw_finding() { save(@place, Work { ..@work, named: none, misfits: none }) }
 
-pub fn mark_for(at: Place) -> Mark? {
-  done = try @saved.value.work.get(at)
-  days = try done.named
-  supported = at.village(round: done.round).fair_suspects().map(gathering => gathering.day)
-  finding.mark(days, supported, done.misfits)
-}
+pub fn mark_for(at: Place) -> Mark? { @saved.value.mark_for(at) }
 
 // Opens the next village of the course, and after those, one practice round after another.
 pub fn move_on() {
