@@ -8,9 +8,9 @@ import ./rules/fit { Fit }
 import ./rules/places { Place }
 import ./rules/ranking { rank }
 import ./rules/theory { Part, SpreadRate, Theory }
-import ./rules/work { Casebook, Work }
+import ./rules/work { Casebook, Step, Work }
 
-live saved = storage.slot("casebook", Casebook {})
+live saved = storage.slot("casebook", Casebook())
 
 // Tabs share their work, but each can have its own village open.
 live opened = storage.slot("village", Place.alder_ford, area: :session)
@@ -41,19 +41,13 @@ pub fn set_spread(has_spread: Bool) { set_guess(Theory { ..@guess, has_spread })
 
 pub fn set_spread_rate(spread_rate: SpreadRate) { set_guess(Theory { ..@guess, spread_rate }) }
 
-// This writes only the curves, since another tab may have saved a finding that this one missed.
 pub fn set_guess(next: Theory) {
-  at = @place
-  if next != @guess {
-    @saved.change(it => it.work.get_or_insert(at, Work {}).guess = next)
-  }
+  if next != @guess { _ = save(@place, @round, :move_curves(next)) }
 }
 
-pub fn give_finding(days: [Day]) {
-  save(@place, Work { ..@work, named: days, misfits: finding.weigh(days, @guess, @village) })
-}
+pub fn give_finding(days: [Day]) { _ = save(@place, @round, :give_finding(days, @guess)) }
 
-pub fn withdraw_finding() { save(@place, Work { ..@work, named: none, misfits: none }) }
+pub fn withdraw_finding() { _ = save(@place, @round, :withdraw_finding) }
 
 pub fn mark_for(at: Place) -> Mark? { @saved.value.mark_for(at) }
 
@@ -61,18 +55,28 @@ pub fn mark_for(at: Place) -> Mark? { @saved.value.mark_for(at) }
 pub fn move_on() {
   match Place.all.get(Int(@place) + 1) {
     some(next) => open(next)
-    none => save(@place, Work { round: @round + 1 })
+    none => { _ = save(@place, @round, :next_round) }
   }
 }
 
 pub action start_over() {
   restart if running
 
-  (cleared, before) = (@place, @work)
-  save(cleared, Work { round: before.round })
-  if await toasts.show_with_button("Your work on {cleared.title} was cleared.", "Undo") {
-    save(cleared, before)
+  at = @place
+  cleared = save(at, @round, :start_over) else return
+  if await toasts.show_with_button("Your work on {at.title} was cleared.", "Undo") {
+    _ = save(at, cleared.round, :undo_start_over(cleared))
   }
 }
 
-fn save(at: Place, next: Work) { @saved.change(it => it.work[at] = next) }
+// The step is taken on the newest saved work, and not on this tab's copy, since a tab that the
+// browser has frozen misses what the others save.
+fn save(at: Place, seen_round: Int, step: Step) -> Work? {
+  before = @saved.change(it => it.apply(at, seen_round, step))
+  if before is none {
+    now = @saved.value.work_on(at).round
+    toasts.show("{at.title} is now on round {now}, so nothing was changed.")
+  }
+
+  before
+}

@@ -132,3 +132,115 @@ test "no change to the curves changes a finding's mark or its misfits" {
     expect is_finding_kept(tab)
   }
 }
+
+// Does the steps, and then leaves things as they'd be if another tab had done them while this one
+// was frozen.
+fn sleep_through(tab: BrowserTab, steps: fn()) {
+  before = tab.stored(:local, "casebook")
+  steps()
+  after = tab.stored(:local, "casebook")
+  tab.store(:local, "casebook", before)
+  tab.store(:local, "casebook", after, is_heard: false)
+}
+
+const at_the_feast = "People caught it on Fri 12 March."
+
+// What can be saved in a tab that has missed something.
+type Move = move_curve | give_finding | change_finding | start_over | next_round
+
+fn make_move(tab: BrowserTab, move: Move) {
+  match move {
+    :move_curve => tab.press_in("Exposure: whole curve", "left")
+    :give_finding => name_the_wedding(tab)
+    :change_finding => {
+      tab.click("See what happened")
+      tab.click("Change my finding")
+      tab.press("escape")
+    }
+    :start_over => tab.click("Start over")
+    :next_round => {
+      tab.click("See what happened")
+      tab.click("Next village")
+    }
+  }
+}
+
+fn blame_none(tab: BrowserTab) {
+  tab.click("Give your finding")
+  tab.click("None of them")
+  tab.click("Tell them")
+  tab.press("escape")
+}
+
+test "a finding that's given in a sleeping tab is weighed by its curves, and keeps the newer ones" {
+  tab = open_round_one()
+  sleep_through(tab, () => {
+    tab.click("Harvest feast, Fri 12 March")
+    tab.click("Add a second wave")
+  })
+
+  expect tab.texts(css(".verdict b")) == ["Wedding fits best,"]
+  name_the_wedding(tab)
+  tab.reload()
+  expect is_finding_kept(tab)
+  expect tab.is_visible(at_the_feast) and not tab.is_checked("Add a second wave")
+}
+
+test "changing a finding in a sleeping tab keeps the newer curves" {
+  tab = open_round_one()
+  name_the_wedding(tab)
+  sleep_through(tab, () => tab.click("Harvest feast, Fri 12 March"))
+  make_move(tab, :change_finding)
+  tab.reload()
+  expect tab.is_visible("Give your finding") and tab.is_visible(at_the_feast)
+}
+
+test "a tab that slept through a new round catches up, and leaves that round's work alone" {
+  set_time_limit(120s)
+  move = Move.all[each(0..5)]
+  tab = open_round_one()
+  if move != :give_finding { name_the_wedding(tab) }
+  sleep_through(tab, () => {
+    if move == :give_finding { name_the_wedding(tab) }
+    make_move(tab, :next_round)
+    make_move(tab, :move_curve)
+    blame_none(tab)
+  })
+
+  newer = tab.stored(:local, "casebook")
+  expect tab.has_text(css(".story"), "Practice round 1.")
+  make_move(tab, move)
+  expect tab.stored(:local, "casebook") == newer
+  expect tab.has_text(css(".story"), "Practice round 2.")
+  expect tab.is_visible("Practice is now on round 2, so nothing was changed.")
+}
+
+test "undoing a fresh start in a sleeping tab brings back the finding that it had missed" {
+  tab = open_round_one()
+  sleep_through(tab, () => name_the_wedding(tab))
+  tab.click("Start over")
+  expect tab.is_visible("Give your finding")
+  tab.click("Undo")
+  expect is_finding_kept(tab)
+}
+
+test "undoing a fresh start brings back the curves, but doesn't replace a newer finding" {
+  tab = open_round_one()
+  tab.click("Harvest feast, Fri 12 March")
+  name_the_wedding(tab)
+  tab.click("Start over")
+  blame_none(tab)
+  tab.click("Undo")
+  expect tab.is_visible(at_the_feast)
+  tab.click("See what happened")
+  expect tab.texts(css("dialog h2")) == ["A sound finding"]
+}
+
+test "undoing a fresh start doesn't go back a round" {
+  tab = open_round_one()
+  tab.click("Start over")
+  blame_none(tab)
+  make_move(tab, :next_round)
+  tab.click("Undo")
+  expect tab.has_text(css(".story"), "Practice round 2.") and tab.is_visible(untouched)
+}
