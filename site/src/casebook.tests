@@ -244,3 +244,13 @@ test "undoing a fresh start doesn't go back a round" {
   tab.click("Undo")
   expect tab.has_text(css(".story"), "Practice round 2.") and tab.is_visible(untouched)
 }
+
+test "a half-filled form doesn't follow another tab into the next round" {
+  tab = open_round_one()
+  tab.click("Give your finding")
+  tab.click("Wedding on Mon 8 March")
+  expect not tab.is_disabled("Tell them")
+  tab.store(:local, "casebook", `{"work":[["practice",{"round":2}]]}`)
+  expect tab.has_text(css(".story"), "Practice round 2.")
+  expect tab.is_disabled("Tell them")
+}

@@ -17,7 +17,7 @@ pub view FindingButton() {
       if @mark is some(mark) {
         <Debrief mark={mark} on.close={@is_open = false}/>
       } else {
-        <FindingForm on.close={@is_open = false}/>
+        <FindingForm key={casebook.round} on.close={@is_open = false}/>
       }
     </dialog.Dialog>
   }
