@@ -11,6 +11,9 @@ import ./views/suspects { SuspectsPanel }
 import ./views/timeline { Timeline }
 import ./views/tradeoff_map { TradeoffMap }
 
+// No handler can save the volunteer's work except by a Step, whose rules are proved in work.stet.
+claim never uses Storage.set except [casebook.save, casebook.open]
+
 view Page() {
   <main>
     <Masthead/>

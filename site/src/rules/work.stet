@@ -4,6 +4,7 @@ import ./calendar { Day, march }
 import ./curve { Curve }
 import ./finding { Mark, Misfits }
 import ./places { Place }
+import ./ranking { rank, suspects }
 import ./theory { Theory }
 
 // This is wrong for every village, so there's always something to drag.
@@ -42,6 +43,10 @@ pub fn Casebook.new() -> Casebook { Casebook {} }
 pub fn Casebook.work_on(self, place: Place) -> Work { @work.get(place) else Work {} }
 
 pub fn Casebook.mark_for(self, place: Place) -> Mark? {
+  // A mark depends on the round and on what was saved with the finding, and not on the curves.
+  claim result
+    == earned(place, @work_on(place).round, @work_on(place).named, @work_on(place).misfits)
+
   done = @work_on(place)
   days = try done.named
   supported = place.village(round: done.round).fair_suspects().map(gathering => gathering.day)
@@ -51,21 +56,70 @@ pub fn Casebook.mark_for(self, place: Place) -> Mark? {
 // `round` is the one that the volunteer was looking at, which may be over if their tab was asleep.
 // This returns the work as it was before the step, or none if the step was for another round.
 pub fn Casebook.apply(edit self, place: Place, round: Int, step: Step) -> Work? {
-  before = @work_on(place)
-  if before.round != round { return none }
-  @work[place] = match step {
-    :move_curves(guess) => Work { ..before, guess }
-    :give_finding(named, seen) => Work {
-      ..before,
-      named,
-      misfits: finding.weigh(named, seen, place.village(round: round)),
-    }
-    :withdraw_finding => Work { ..before, named: none, misfits: none }
-    :start_over => Work { round }
-    :undo_start_over(cleared) if before.named is none => Work { ..cleared, round }
-    :undo_start_over(cleared) => Work { ..before, guess: cleared.guess }
-    :next_round => Work { round: round + 1 }
+  spec was = old @work_on(place)
+  claim if was.round == round {
+    result == was and @work_on(place) == was.after(step, place)
+  } else {
+    result is none and identical(self, old self)
   }
 
+  claim every other: Place {
+    other == place or @work_on(other) == (old self).work_on(other)
+  }
+
+  // No village's mark, or the misfits in it, is changed by moving a curve.
+  claim if step is :move_curves(_) {
+    every at: Place { @mark_for(at) == (old self).mark_for(at) }
+  }
+
+  before = @work_on(place)
+  if before.round != round { return none }
+  @work[place] = before.after(step, place)
   before
+}
+
+fn Work.after(self, step: Step, place: Place) -> Work {
+  claim match step {
+    :move_curves(guess) => result.guess == guess and has_same_finding(result, self)
+    :give_finding(named, seen) => result.guess == @guess
+      and result.named == named
+      and result.misfits == finding.weigh(named, seen, place.village(round: @round))
+    :withdraw_finding => result.guess == @guess and has_no_finding(result)
+    :start_over | :next_round => result.guess == first_guess and has_no_finding(result)
+    :undo_start_over(cleared) => result.guess == cleared.guess
+      and has_same_finding(result, if @named is none { cleared } else { self })
+  }
+
+  // A finding is only lost to a step that's meant to replace it, and a round is never gone back
+  // on. These cover any step that's added later.
+  spec is_replaced = step is :give_finding(_, _) | :withdraw_finding | :start_over | :next_round
+  claim if @named is not none and not is_replaced { has_same_finding(result, self) }
+  claim result.round == if step is :next_round { @round + 1 } else { @round }
+
+  match step {
+    :move_curves(guess) => Work { ..self, guess }
+    :give_finding(named, seen) => Work {
+      ..self,
+      named,
+      misfits: finding.weigh(named, seen, place.village(round: @round)),
+    }
+    :withdraw_finding => Work { ..self, named: none, misfits: none }
+    :start_over => Work { round: @round }
+    :undo_start_over(cleared) if @named is none => Work { ..cleared, round: @round }
+    :undo_start_over(cleared) => Work { ..self, guess: cleared.guess }
+    :next_round => Work { round: @round + 1 }
+  }
+}
+
+spec fn has_same_finding(one: Work, other: Work) -> Bool {
+  one.named == other.named and one.misfits == other.misfits
+}
+
+spec fn has_no_finding(work: Work) -> Bool { work.named is none and work.misfits is none }
+
+// A finding is marked against the suspects that the true incubation and spread would give.
+spec fn earned(place: Place, round: Int, named: List<Day>?, misfits: Misfits?) -> Mark? {
+  village = place.village(round: round)
+  supported = suspects(rank(village.tally(), village.truth, village.gatherings))
+  finding.mark(try named, supported.map(gathering => gathering.day), misfits)
 }
