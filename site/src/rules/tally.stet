@@ -44,7 +44,11 @@ pub fn Tally.new(reports: [Report], skipped: [Day]) -> Tally {
   Tally { counts: count_by_day(onsets.values(), skipped), onsets }
 }
 
-pub fn Tally.total(self) -> Size { @onsets.size }
+pub fn Tally.total(self) -> Size {
+  claim result == @counts.sum(count => count.known_cases())
+
+  @onsets.size
+}
 
 // How many people had fallen ill by the end of a day.
 pub fn Tally.ill_by(self, day: Day) -> Int {
