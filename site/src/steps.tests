@@ -1,9 +1,24 @@
 // Steps and questions that several page tests share.
-import test_tabs { BrowserTab }
+import test_tabs { BrowserTab, open_blank_tab }
 
 // What the start, peak and end of a curve say that they are.
 pub fn curve_of(tab: BrowserTab, label: Str) -> Text {
   ["start", "peak", "end"]
     .map(grip => tab.attribute("{label}: {grip}", "aria-valuetext") else "")
     .join(", ")
+}
+
+// Practice round 847 has seven cases and three missing days, so a close fit is 31 or less. Its
+// source was the Cattle market, and the day after that wasn't counted.
+pub fn open_sparse_round() -> BrowserTab {
+  tab = open_blank_tab()
+  tab.store(:local, "casebook", `{"work":[["practice",{"round":847}]]}`)
+  tab.visit("/")
+  tab.click("Practice")
+  tab
+}
+
+pub fn set_incubation_to_one_day(tab: BrowserTab) {
+  tab.press_in("Incubation: start", "home")
+  tab.press_in("Incubation: end", "home")
 }

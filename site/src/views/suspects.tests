@@ -1,4 +1,5 @@
-import test_tabs { css, open_blank_tab, open_tab }
+import test_tabs { css, open_tab }
+import ../steps { open_sparse_round, set_incubation_to_one_day }
 
 with test_tabs
 
@@ -45,19 +46,30 @@ test "two gatherings with similar fits are both unresolved" {
   expect tab.texts(css(".misfit"))[..2] == ["misfit 12", "misfit 16"]
 }
 
-// This round's source was the Cattle market, and the day after it wasn't counted.
 test "a lone suspect isn't called the best when a gathering that explains nobody fits as well" {
-  tab = open_blank_tab()
-  tab.store(:local, "casebook", `{"work":[["practice",{"round":847}]]}`)
-  tab.visit("/")
-  tab.click("Practice")
-  tab.press_in("Incubation: start", "home")
-  tab.press_in("Incubation: end", "home")
+  tab = open_sparse_round()
+  set_incubation_to_one_day(tab)
   expect tab.texts(css(".ranking .badge"))[..2] == ["Unresolved", "Explains none"]
   expect tab.texts(css(".misfit"))[..2] == ["misfit 30", "misfit 31"]
   rivals = "Wedding, Cattle market, Fish market and Harvest feast"
   expect tab.texts(css(".verdict.several"))
     == ["Unresolved. Naming feast fits about as well as {rivals}."]
+  expect tab.texts(css(".similar"))[0] == "Unresolved against {rivals}"
+}
+
+test "a close fit that's clearly beaten is less likely, and only a best fit is colored as one" {
+  tab = open_sparse_round()
+  tab.type("Incubation from the handbook", "Norovirus")
+  expect tab.texts(css(".misfit"))[..2] == ["misfit 13", "misfit 30"]
+  expect tab.texts(css(".ranking .badge"))[..2] == ["Best fit", "Less likely"]
+  expect tab.texts(css(".verdict.one b, .ranking .success"))
+    == ["Cattle market fits best,", "Best fit"]
+  expect tab.count(css(".verdict.several")) == 0
+
+  tab.type("Incubation from the handbook", "Shigella")
+  expect tab.texts(css(".verdict.several b, .ranking .warning"))
+    == ["Unresolved.", "Unresolved", "Unresolved"]
+  expect tab.count(css(".verdict.one, .ranking .success")) == 0
 }
 
 test "each bar is as long as the share of cases that its gathering could explain" {

@@ -1,4 +1,5 @@
 import test_tabs { css, open_tab }
+import ../steps { open_sparse_round, set_incubation_to_one_day }
 
 with test_tabs
 
@@ -21,6 +22,17 @@ test "the right theory leaves only the strays unexplained" {
 
   expect tab.name_of(css(".days li:nth-child(10)"))
     == "Wed 10 March: 13 fell ill, 13.3 expected, 0 unexplained"
+  expect tab.name_of(css(".days li:nth-child(6)"))
+    == "Sat 6 March: 1 fell ill, 0.0 expected, 1 unexplained"
+}
+
+test "the limit for a close fit leaves out the missing days, and a fit right at it is close" {
+  tab = open_sparse_round()
+  set_incubation_to_one_day(tab)
+  tab.click("Wedding, Thu 4 March")
+  expect tab.texts(css(".score span")) == ["7 unexplained", "Misfit 36, aim for 31 or less"]
+  tab.click("Cattle market, Fri 5 March")
+  expect tab.texts(css(".score span")) == ["7 unexplained", "Misfit 31, a close fit"]
 }
 
 test "a gathering, the exposure and the arrow line up with the tally's days" {
