@@ -173,9 +173,5 @@ proof fn room_covers_the_expected(cases: Size, expected: F64, room: Size) {
   require room == room_for(expected)
   claim if F64(cases) <= expected <= 1e12 { cases <= room }
 
-  if 0.0 < expected <= 1e12 and F64(cases) <= expected {
-    prove 0.0 <= expected.sqrt() <= 2e6
-    prove expected + 2.0 * expected.sqrt() >= expected - 0.01
-    prove F64(room) >= expected - 0.6
-  }
+  if 0.0 < expected <= 1e12 and F64(cases) <= expected { prove 0.0 <= expected.sqrt() <= 2e6 }
 }

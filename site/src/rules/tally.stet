@@ -100,9 +100,5 @@ proof fn first_days_add_up(counts: [Count], onsets: [Day], days: Int) {
 
   claim counts[..days].sum(count => count.known_cases()) == onsets.count(onset => onset < days)
 
-  if days > 0 {
-    first_days_add_up(counts, onsets, days - 1)
-    prove onsets.count(onset => onset < days)
-      == onsets.count(onset => onset < days - 1) + onsets.count(onset => onset == days - 1)
-  }
+  if days > 0 { first_days_add_up(counts, onsets, days - 1) }
 }
