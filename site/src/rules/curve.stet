@@ -59,6 +59,14 @@ pub fn Curve.dragged(self, grip: Grip, days: Int, span: Span) -> Curve {
   claim if grip == :first { result.last == @last }
   claim if grip == :last { result.first == @first }
 
+  // The part that's held goes where it's pulled, if there's room for it there.
+  claim match grip {
+    :whole => result == @slid(days, span)
+    :first => if span.low <= @first + days <= @last { result.first == @first + days }
+    :peak => if span.low <= @peak + days <= span.high { result.peak == @peak + days }
+    :last => if @first <= @last + days <= span.high { result.last == @last + days }
+  }
+
   match grip {
     :whole => @slid(days, span)
     :first => {
