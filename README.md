@@ -24,8 +24,9 @@ These were decided here, and no epidemiologist has reviewed them. The owner has 
 - **What if someone is reported twice?** They count once, on the earlier day. People are told apart by name.
 - **What is a fit?** The *misfit* is the Poisson deviance over the counted days, allowing for 0.15 unrelated cases a day. A fit is *close* at up to 1.25 points for each counted day.
 - **Which fits are similar?** Those within 6 points, which is a likelihood ratio of about 20 to 1.
+- **Is a gathering that explains nobody still a rival?** Yes. It's never a suspect, but a suspect within 6 points of it is Unresolved, and isn't announced as the best fit. This only comes up when there are few cases.
 - **How tall is the wave?** The page picks the likeliest size, from a third of the tally to twice the tally.
-- **Which cases are unexplained?** Those beyond two standard deviations above what a day expects.
+- **Which cases are unexplained?** Those beyond two standard deviations above what a day expects, rounded to a whole person.
 - **What is a sound finding?** One that names what the tally supports, given the true incubation and spread. A lucky guess at the true source isn't enough.
 
 ## When the tally can't tell
@@ -42,28 +43,57 @@ A finding keeps its mark and its misfits until you change it, start over or go o
 
 **The rule's limit.** It's a simple rule, and can't settle every tally. It compares two misfits, and doesn't ask whether the household spread is believable, so a spread that's tuned until an innocent gathering fits can earn the tick. And a finding that fits just as well with any other incubation, even one that's a day off, is still told that the tally points elsewhere.
 
+## Several tabs, and Undo
+
+Tabs share their work, but one that the browser has frozen can miss what another saves. So each step is taken on the newest saved work:
+
+- Moving a curve saves the curves as that tab shows them, and leaves the finding alone.
+- Giving or changing a finding leaves the saved curves alone. A finding is weighed by the curves on its own screen, and replaces any earlier one.
+- A step for a practice round that's over changes nothing. The tab catches up, and says so.
+- Undo brings back what Start over cleared, but keeps a finding that has been given since.
+
+A browser has no lock on its storage, so if two tabs save within a few milliseconds, one step can be lost.
+
 ## The rules, and what's proved
 
-**Each reported case is counted on exactly one day.** It's proved that everyone who is reported is counted on the earliest day given for them, that nobody else is, and that the days add up to the number of people. Each day's cases are split between explained and unexplained, with none lost.
+The proofs are about the files in rules/, for any tally and curves. They cover the calls that return, and don't rule out a panic.
 
-**Missing days are distinct from days with no cases.** It's proved that a day is missing just when its round was skipped and nobody is counted on it, and that such a day has no misfit. Leaving those days out when the wave is sized is only tested.
+**Each reported case is counted on exactly one day.** It's proved that everyone who is reported is counted on the earliest day given for them, that nobody else is, and that the days add up to the number of people. Each day's cases, and the total, are split between explained and unexplained, with none lost.
 
-**A gathering never explains illness that began before it.** It's proved that no case is expected or explained on or before the first day of exposure, with or without household spread, and that the ranking never credits a gathering with more cases than began after it. That it explains the cases that it should is only tested.
+**Missing days are distinct from days with no cases.** It's proved that a day is missing just when its round was skipped and nobody is counted on it. The wave's size, the total misfit and the ranking's limit for a close fit are worked out from all of the counted days and no others, so what a theory expects on a missing day changes none of them. A day with no cases costs at least two points for each case that was expected. That the size is the likeliest one, and what a day with cases costs, are only tested.
 
-**Candidates with similar fits are unresolved.** It's proved that every gathering is listed once, in order of misfit, and that any two within 6 points name each other. One is called the best only if it beats every other by more than that. A close fit that explains some cases, and that nothing clearly beats, is marked unresolved if it has such a rival. Working out the misfit, and the limit for a close one, is only tested.
+**A gathering never explains illness that began before it.** It's proved that no case is expected or explained on or before the first day of exposure, with or without household spread, and that the ranking never credits a gathering with more cases than began after it. "Already ill by that day" is just the people whose illness began on or before it.
 
-**A finding that meets the three conditions is never told that the tally points elsewhere.** That's proved of the mark, for any village and curves. It's also proved that a finding gets its two misfits just when it meets the first two conditions, that they're the lowest among those named and the true curves', that it's told that the tally can't tell only if it meets the third too, and that the misfits change no other mark. Saving them as the finding is given, keeping them while the curves move, and the debrief's words and tick are only tested.
+**A gathering explains the cases that it should.** It's proved that each is tried as a one-day exposure with your incubation and spread, and is credited with each day's cases up to two standard deviations above what that day expects. No case is unexplained on a day that has no more than were expected. The first wave is proved to be zero before the shortest incubation and after the longest, but the heights of the waves are only tested.
 
-It's also proved that a dragged curve stays within its lane, and that a finding is marked sound just when it names the same gatherings as the list that it's marked against.
+**Candidates with similar fits are unresolved.** It's proved, of the ranking that the page calls for, that every gathering is listed once, in order of misfit, and names just those within 6 points of it, which are its rivals. Each badge is given just when this table says, reading from the top.
+
+| Badge | When |
+|-|-|
+| Explains none | It explains no case. |
+| Best fit | Its fit is close, and every other is more than 6 points worse. |
+| Unresolved | It has a rival, nothing beats it by more than 6 points, and its own fit or a rival's is close. |
+| Less likely | Its fit is close, but another is more than 6 points better. |
+| Poor fit | Any other. |
+
+The suspects are just those marked Best fit or Unresolved, and a gathering that explains some cases is never let off while a worse fit is suspected. The sentence above the ranking only announces a gathering that beats every other by more than 6 points.
+
+**A finding gets the mark that it should.** It's proved that a finding is marked against the suspects under the true incubation and spread. It's sound just when it names the same gatherings. It's "Surer than the tally allows" just when it names some of them, but not all, and no others. It's "The tally can narrow it down further" just when there's at least one, and it names them all and another.
+
+**A finding that meets the three conditions is never told that the tally points elsewhere.** That's proved of the mark, for any village and curves. It's also proved that a finding is saved with its two misfits just when it meets the first two conditions, that they're the lowest among those named and the true curves', that it's told that the tally can't tell only if it meets the third too, and that the misfits change no other mark. The debrief's words and tick are only tested.
+
+**A finding keeps its mark and its misfits.** It's proved that moving a curve changes no village's mark or misfits, and that a finding is only lost by giving or changing one, starting over or going on to the next round. Each step does what "Several tabs, and Undo" says, and never touches another village or another round. The compiler checks that the page only writes to storage in `save` and `open`, in casebook.stet. That `save` uses the newest saved work, that each control sends the right step, and that the work survives a reload are only tested.
+
+It's also proved that a dragged curve stays within its lane, and that the part that's held goes where it's pulled if there's room.
 
 ## What's only tested
 
-The arithmetic that combines the curves is compared with a slow model and with sums done by hand. Other tests check that each village supports its lesson. A practice village is checked as it's made, and is made again if its tally points away from the truth.
+The waves, their size and the misfit are compared with slow models and with sums done by hand. Other tests check that each village's notebook becomes the right tally and supports its lesson, and that the map of timings has its best squares in the right places. A practice village is checked at run time as it's made, and is made again if its tally points away from the truth.
 
-Nothing that the page draws is proved. Page tests read back its figures, lists and drawings, and try dragging, interrupted touches, the keys, half-filled forms, two tabs, damaged or full storage, and a phone's screen.
+Nothing that the page draws is proved. Page tests read back its figures, lists and drawings, and try dragging, interrupted touches, the keys, half-filled forms, two tabs, a tab that slept through another's saves, damaged or full storage, and a phone's screen.
 
 ## The code
 
-In site/src, rules/ has the rules and their claims, casebook.stet has the state, and views/ has what's drawn.
+In site/src, rules/ has the rules and their claims, casebook.stet has the state and saves it, and views/ has what's drawn.
 
 The page uses Stet's look, icons, tabs, dialog, toasts, tooltips and data table. It leaves out two parts that might have fitted. widgets/range_slider has two thumbs, where a curve has three and also slides as a whole. extra/undo keeps a history, and the only Undo here is for Start over. The ranking is a list of buttons and not a data table, since its order is the answer and mustn't be re-sorted.
