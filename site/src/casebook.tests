@@ -30,6 +30,21 @@ test "undoing a fresh start restores the village that was cleared, and not the o
   expect tab.is_visible(at_the_wedding)
 }
 
+test "starting over in a second village leaves the first one's Undo" {
+  tab = open_tab("/")
+  tab.click("Wedding, Sun 7 March")
+  tab.click("Start over")
+  tab.click("Kiln Hill")
+  tab.click("Naming feast, Sat 6 March")
+  tab.click("Start over")
+  expect tab.texts(css(".toast"))
+    == ["Kiln Hill", "Alder Ford"].map(title => "Your work on {title} was cleared. Undo ×")
+  tab.click(css(".toast:last-child button", text: "Undo"))
+  expect tab.is_visible(untouched)
+  tab.click("Alder Ford")
+  expect tab.is_visible(at_the_wedding)
+}
+
 test "two tabs can work on two villages without losing either" {
   (one, other) = (open_tab("/"), open_tab("/"))
   other.click("Kiln Hill")
