@@ -1,4 +1,5 @@
 import test_tabs { BrowserTab, css, open_blank_tab, open_tab }
+import ./steps { curve_of }
 
 with test_tabs
 
@@ -43,6 +44,25 @@ test "starting over in a second village leaves the first one's Undo" {
   expect tab.is_visible(untouched)
   tab.click("Alder Ford")
   expect tab.is_visible(at_the_wedding)
+}
+
+test "each of several fresh starts can be undone, in one village or in several" {
+  set_time_limit(120s)
+  visits = [Place.kiln_hill, Place.all[each(0, 1)], Place.all[each(0, 1, 5)]]
+  tab = open_tab("/")
+  var cleared = List<(Place, Text)>()
+  for i, visited in visits {
+    tab.click(visited.title)
+    for _ in 0..=i { tab.press_in("Exposure: whole curve", "left") }
+    cleared.push((visited, curve_of(tab, "Exposure")))
+    tab.press_in("Start over", "enter")
+  }
+
+  for (visited, exposure) in reverse cleared {
+    tab.press_in(css(".toast:first-child button", text: "Undo"), "enter")
+    tab.click(visited.title)
+    expect curve_of(tab, "Exposure") == exposure
+  }
 }
 
 test "two tabs can work on two villages without losing either" {
