@@ -59,8 +59,9 @@ pub fn move_on() {
   }
 }
 
+// The cleared work is only kept here, so a later call mustn't stop this one.
 pub action start_over() {
-  restart if running
+  overlap if running
 
   at = @place
   cleared = save(at, @round, :start_over) else return
