@@ -133,6 +133,25 @@ test "a finding keeps its mark and misfits once the true curves are shown, and a
   expect debrief(tab) == ["The tally points elsewhere", "Wedding", "No gathering"]
 }
 
+test "backing out of a change keeps the finding, its misfits and its tick" {
+  tab = open_round_one()
+  tab.click("Add a second wave")
+  give_finding(tab, [wedding])
+  tab.click("Show the true curves")
+  tab.click("See what happened")
+  tab.click("Change my finding")
+  tab.click("None of them")
+  match each("button", "key", "reload") {
+    "button" => tab.click("Keep looking")
+    "key" => tab.press("escape")
+    else => tab.reload()
+  }
+
+  expect tab.count(css(".solved")) == 1
+  tab.click("See what happened")
+  expect debrief(tab) == ["The tally can't tell these apart", "Wedding", "21", "23"]
+}
+
 test "six points above the truth can't be told apart from it, and seven can" {
   tab = open_round_one()
   tab.click("Add a second wave")
