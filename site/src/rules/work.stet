@@ -90,9 +90,9 @@ fn Work.after(self, step: Step, place: Place) -> Work {
       and has_same_finding(result, if @named is none { cleared } else { self })
   }
 
-  // A finding is only lost to a step that's meant to replace it, and a round is never gone back
-  // on. These cover any step that's added later.
-  spec is_replaced = step is :give_finding(_, _) | :withdraw_finding | :start_over | :next_round
+  // A finding is only lost to a new one, a fresh start or a new round, and a round is never gone
+  // back on. These cover any step that's added later.
+  spec is_replaced = step is :give_finding(_, _) | :start_over | :next_round
   claim if @named is not none and not is_replaced { has_same_finding(result, self) }
   claim result.round == if step is :next_round { @round + 1 } else { @round }
 
