@@ -39,7 +39,7 @@ A wrong story can fit a tally as well as the true one. So a finding that would b
 
 That debrief gives both misfits and what really happened, and says to ask the sick and the well where they went and what they drank. If only the last condition fails, the headline stays, and the debrief gives both misfits.
 
-A finding keeps its mark and its misfits until you change it, start over or go on to the next practice round, whatever happens to the curves. One that was saved without misfits keeps its mark too, until it's given again.
+A finding keeps its mark and its misfits until you give another, start over or go on to the next practice round, whatever happens to the curves. So backing out of Change my finding leaves it as it was. One that was saved without misfits keeps its mark too, until it's given again.
 
 **The rule's limit.** It's a simple rule, and can't settle every tally. It compares two misfits, and doesn't ask whether the household spread is believable, so a spread that's tuned until an innocent gathering fits can earn the tick. And a finding that fits just as well with any other incubation, even one that's a day off, is still told that the tally points elsewhere.
 
@@ -82,7 +82,7 @@ The suspects are just those marked Best fit or Unresolved, and a gathering that 
 
 **A finding that meets the three conditions is never told that the tally points elsewhere.** That's proved of the mark, for any village and curves. It's also proved that a finding is saved with its two misfits just when it meets the first two conditions, that they're the lowest among those named and the true curves', that it's told that the tally can't tell only if it meets the third too, and that the misfits change no other mark. The debrief's words and tick are only tested.
 
-**A finding keeps its mark and its misfits.** It's proved that moving a curve changes no village's mark or misfits, and that a finding is only lost by giving or changing one, starting over or going on to the next round. Each step does what "Several tabs, and Undo" says, and never touches another village or another round. The compiler checks that the page only writes to storage in `save` and `open`, in casebook.stet. That `save` uses the newest saved work, that each control sends the right step, and that the work survives a reload are only tested.
+**A finding keeps its mark and its misfits.** It's proved that moving a curve changes no village's mark or misfits, and that a finding is only lost by giving another, starting over or going on to the next round. Each step does what "Several tabs, and Undo" says, and never touches another village or another round. The compiler checks that the page only writes to storage in `save` and `open`, in casebook.stet. That `save` uses the newest saved work, that each control sends the right step, and that the work survives a reload are only tested.
 
 It's also proved that a dragged curve stays within its lane, and that the part that's held goes where it's pulled if there's room.
 

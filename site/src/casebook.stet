@@ -47,8 +47,6 @@ pub fn set_guess(next: Theory) {
 
 pub fn give_finding(days: [Day]) { _ = save(@place, @round, :give_finding(days, @guess)) }
 
-pub fn withdraw_finding() { _ = save(@place, @round, :withdraw_finding) }
-
 pub fn mark_for(at: Place) -> Mark? { @saved.value.mark_for(at) }
 
 // Opens the next village of the course, and after those, one practice round after another.

@@ -111,10 +111,10 @@ fn name_the_wedding(tab: BrowserTab) {
 
 // Leaves things as they'd be if another tab had given the finding while this one was frozen.
 fn sleep_through_finding(tab: BrowserTab) {
-  with_finding = tab.stored(:local, "casebook")
-  tab.click("See what happened")
-  tab.click("Change my finding")
-  tab.press("escape")
+  with_finding = tab.stored(:local, "casebook") else ""
+  finding = `"named":[7],"misfits":{"named":21,"truth":23},`
+  tab.store(:local, "casebook", with_finding.replace(finding, ""))
+  expect tab.is_visible("Give your finding")
   tab.store(:local, "casebook", with_finding, is_heard: false)
 }
 
@@ -190,6 +190,8 @@ fn make_move(tab: BrowserTab, move: Move) {
     :change_finding => {
       tab.click("See what happened")
       tab.click("Change my finding")
+      tab.click("None of them")
+      tab.click("Tell them")
       tab.press("escape")
     }
     :start_over => tab.click("Start over")
@@ -227,7 +229,9 @@ test "changing a finding in a sleeping tab keeps the newer curves" {
   sleep_through(tab, () => tab.click("Harvest feast, Fri 12 March"))
   make_move(tab, :change_finding)
   tab.reload()
-  expect tab.is_visible("Give your finding") and tab.is_visible(at_the_feast)
+  expect tab.is_visible(at_the_feast)
+  tab.click("See what happened")
+  expect tab.texts(css("dialog h2")) == ["A sound finding"]
 }
 
 test "a tab that slept through a new round catches up, and leaves that round's work alone" {

@@ -29,7 +29,6 @@ Work is Json
 pub type Step =
   | move_curves(Theory)
   | give_finding(named: List<Day>, seen: Theory)
-  | withdraw_finding
   | start_over
   | undo_start_over(Work)
   | next_round
@@ -84,7 +83,6 @@ fn Work.after(self, step: Step, place: Place) -> Work {
     :give_finding(named, seen) => result.guess == @guess
       and result.named == named
       and result.misfits == finding.weigh(named, seen, place.village(round: @round))
-    :withdraw_finding => result.guess == @guess and has_no_finding(result)
     :start_over | :next_round => result.guess == first_guess and has_no_finding(result)
     :undo_start_over(cleared) => result.guess == cleared.guess
       and has_same_finding(result, if @named is none { cleared } else { self })
@@ -103,7 +101,6 @@ fn Work.after(self, step: Step, place: Place) -> Work {
       named,
       misfits: finding.weigh(named, seen, place.village(round: @round)),
     }
-    :withdraw_finding => Work { ..self, named: none, misfits: none }
     :start_over => Work { round: @round }
     :undo_start_over(cleared) if @named is none => Work { ..cleared, round: @round }
     :undo_start_over(cleared) => Work { ..self, guess: cleared.guess }

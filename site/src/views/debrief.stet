@@ -14,16 +14,28 @@ pub view FindingButton() {
   </button>
   if @is_open {
     <dialog.Dialog class="finding" aria-label="Your finding" on.close={@is_open = false}>
-      if @mark is some(mark) {
-        <Debrief mark={mark} on.close={@is_open = false}/>
-      } else {
-        <FindingForm key={casebook.round} on.close={@is_open = false}/>
-      }
+      <FormOrDebrief key={casebook.round} mark={@mark} on.close={@is_open = false}/>
     </dialog.Dialog>
   }
 }
 
-view FindingForm(on.close) {
+// A finding that's being changed still stands until the new one is given.
+view FormOrDebrief(mark: Mark?, on.close) {
+  var is_changing = false
+
+  fn give(days: [Day]) {
+    casebook.give_finding(days)
+    @is_changing = false
+  }
+
+  if mark is some(given) and not @is_changing {
+    <Debrief mark={given} on.reconsider={@is_changing = true} on.close={on.close()}/>
+  } else {
+    <FindingForm on.give={give(value)} on.close={on.close()}/>
+  }
+}
+
+view FindingForm(on.give: List<Day>, on.close) {
   var ticked: List<Day> = []
   var blames_none = false
 
@@ -33,7 +45,7 @@ view FindingForm(on.close) {
     @blames_none = false
   }
 
-  <form on.submit={casebook.give_finding(@ticked)}>
+  <form on.submit={on.give(@ticked)}>
     <h2>"What will you tell the village?"</h2>
     <p class="muted">"Tick every gathering that could have started the outbreak."</p>
     <div class="choices">
@@ -61,7 +73,7 @@ view FindingForm(on.close) {
   </form>
 }
 
-view Debrief(mark: Mark, on.close) {
+view Debrief(mark: Mark, on.reconsider, on.close) {
   live village = casebook.village
   live named = @village.gatherings.filter(it => (casebook.named else []).has(it.day))
 
@@ -97,7 +109,7 @@ view Debrief(mark: Mark, on.close) {
     }
     <p class="happened">{@village.happened}</p>
     <footer class="row">
-      <button class="ghost" on.click={casebook.withdraw_finding()}>"Change my finding"</button>
+      <button class="ghost" on.click={on.reconsider()}>"Change my finding"</button>
       <button on.click={show_truth()}>"Show the true curves"</button>
       <button class="primary" on.click={move_on()}>"Next village"</button>
     </footer>

@@ -162,10 +162,11 @@ test "six points above the truth can't be told apart from it, and seven can" {
     == ["You named", "Your finding's misfit", "The true curves' misfit"]
   expect debrief(tab) == ["The tally can't tell these apart", "Wedding", "29", "23"]
 
-  tab.click("Change my finding")
-  tab.click("Keep looking")
+  tab.press("escape")
   tab.type("Housemates for every 10 first cases", "12")
-  give_finding(tab, [wedding])
+  tab.click("See what happened")
+  tab.click("Change my finding")
+  tell(tab, [wedding])
   expect debrief(tab) == ["The tally points elsewhere", "Wedding", "No gathering", "30", "23"]
   expect tab.has_text(css("dialog"), "the true curves fit better by more than 6 points")
   expect tab.count(css(".solved")) == 0
