@@ -223,6 +223,15 @@ test "a finding that's given in a sleeping tab is weighed by its curves, and kee
   expect tab.is_visible(at_the_feast) and not tab.is_checked("Add a second wave")
 }
 
+test "moving the exposure in a sleeping tab keeps a newer incubation" {
+  tab = open_round_one()
+  sleep_through(tab, () => tab.type("Incubation from the handbook", "Shigella"))
+  tab.click("Harvest feast, Fri 12 March")
+  tab.reload()
+  expect tab.is_visible(at_the_feast)
+  expect curve_of(tab, "Incubation") == "1 day, 2 days, 4 days"
+}
+
 test "changing a finding in a sleeping tab keeps the newer curves" {
   tab = open_round_one()
   name_the_wedding(tab)
