@@ -1,3 +1,4 @@
+import json
 import test_tabs { BrowserTab, css, open_blank_tab, open_tab }
 import ./steps { curve_of }
 
@@ -136,7 +137,7 @@ test "moving a curve in a tab that slept through a finding doesn't erase it" {
 }
 
 // The controls that change the curves, and the ways in which a tab can disagree with what's saved.
-type Control = exposure | incubation | gap | handbook | rate | spread | pin | ranking | map
+type Control = exposure | incubation | gap | handbook | rate | spread | pin | ranking | map | truth
 type Trouble = nothing | asleep | storage_full
 
 fn use_control(tab: BrowserTab, control: Control) {
@@ -150,6 +151,10 @@ fn use_control(tab: BrowserTab, control: Control) {
     :pin => tab.click("Harvest feast, Fri 12 March")
     :ranking => tab.click(css(".ranking li:last-child button"))
     :map => tab.click(css(`[data-tip^="Wed 3 March + 7 days"]`))
+    :truth => {
+      tab.click("See what happened")
+      tab.click("Show the true curves")
+    }
   }
 }
 
@@ -230,6 +235,44 @@ test "moving the exposure in a sleeping tab keeps a newer incubation" {
   tab.reload()
   expect tab.is_visible(at_the_feast)
   expect curve_of(tab, "Incubation") == "1 day, 2 days, 4 days"
+}
+
+fn saved_curves(tab: BrowserTab) -> Theory {
+  json.decode<Casebook>(tab.stored(:local, "casebook") else "").work_on(:practice).guess
+}
+
+test "each control in a sleeping tab sets what it's for, and keeps the rest of the newer curves" {
+  set_time_limit(120s)
+  tab = open_round_one()
+  name_the_wedding(tab)
+  stale = tab.stored(:local, "casebook") else ""
+  newer = Theory {
+    exposure: Curve(20, 22, 25),
+    incubation: Curve(9, 10, 12),
+    has_spread: false,
+    gap: Curve(1, 2, 2),
+    spread_rate: 15,
+  }
+
+  missed = stale.replace(json.encode(saved_curves(tab)), json.encode(newer))
+  for control in Control.all {
+    tab.store(:local, "casebook", stale)
+    use_control(tab, control)
+    awake = saved_curves(tab)
+
+    tab.store(:local, "casebook", stale)
+    tab.store(:local, "casebook", missed, is_heard: false)
+    use_control(tab, control)
+    expect saved_curves(tab) == match control {
+      :exposure | :pin | :ranking => Theory { ..newer, exposure: awake.exposure }
+      :incubation | :handbook => Theory { ..newer, incubation: awake.incubation }
+      :gap => Theory { ..newer, gap: awake.gap }
+      :rate => Theory { ..newer, spread_rate: awake.spread_rate }
+      :spread => Theory { ..newer, has_spread: awake.has_spread }
+      :map => Theory { ..newer, exposure: awake.exposure, incubation: awake.incubation }
+      :truth => awake
+    }
+  }
 }
 
 test "changing a finding in a sleeping tab keeps the newer curves" {
