@@ -47,7 +47,7 @@ A finding keeps its mark and its misfits until you give another, start over or g
 
 Tabs share their work, but one that the browser has frozen can miss what another saves. So each step is taken on the newest saved work:
 
-- Moving a curve saves the curves as that tab shows them, and leaves the finding alone.
+- A control saves only what it sets, and leaves the other curves and the finding alone. A square of the map sets the exposure and the incubation, and Show the true curves sets them all.
 - Giving or changing a finding leaves the saved curves alone. A finding is weighed by the curves on its own screen, and replaces any earlier one.
 - A step for a practice round that's over changes nothing. The tab catches up, and says so.
 - Undo brings back what Start over cleared, but keeps a finding that has been given since.

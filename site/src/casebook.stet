@@ -7,7 +7,7 @@ import ./rules/finding { Mark }
 import ./rules/fit { Fit }
 import ./rules/places { Place }
 import ./rules/ranking { rank }
-import ./rules/theory { Part, SpreadRate, Theory }
+import ./rules/theory { Change, Part }
 import ./rules/work { Casebook, Step, Work }
 
 live saved = storage.slot("casebook", Casebook())
@@ -30,19 +30,15 @@ pub live candidates = rank(@tally, @guess, @village.gatherings)
 pub fn open(chosen: Place) { @opened.set(chosen) }
 
 pub fn set_curve(part: Part, curve: Curve) {
-  set_guess(match part {
-    :exposure => Theory { ..@guess, exposure: curve }
-    :incubation => Theory { ..@guess, incubation: curve }
-    :gap => Theory { ..@guess, gap: curve }
+  change_guess(match part {
+    :exposure => :exposure(curve)
+    :incubation => :incubation(curve)
+    :gap => :gap(curve)
   })
 }
 
-pub fn set_spread(has_spread: Bool) { set_guess(Theory { ..@guess, has_spread }) }
-
-pub fn set_spread_rate(spread_rate: SpreadRate) { set_guess(Theory { ..@guess, spread_rate }) }
-
-pub fn set_guess(next: Theory) {
-  if next != @guess { _ = save(@place, @round, :move_curves(next)) }
+pub fn change_guess(change: Change) {
+  if @guess.after(change) != @guess { _ = save(@place, @round, :move_curves(change)) }
 }
 
 pub fn give_finding(days: [Day]) { _ = save(@place, @round, :give_finding(days, @guess)) }

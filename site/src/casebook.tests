@@ -1,5 +1,6 @@
 import json
 import test_tabs { BrowserTab, css, open_blank_tab, open_tab }
+import ./rules/theory { Theory }
 import ./steps { curve_of }
 
 with test_tabs
@@ -165,7 +166,8 @@ test "no change to the curves changes a finding's mark or its misfits" {
   tab.set_storage_full(trouble == :storage_full)
   name_the_wedding(tab)
   for control in Control.all {
-    if trouble == :asleep { sleep_through_finding(tab) }
+    // Only a tab that has seen the finding offers the true curves.
+    if trouble == :asleep and control != :truth { sleep_through_finding(tab) }
     curves = tab.texts(css(".curves .hint"))
     use_control(tab, control)
     expect tab.texts(css(".curves .hint")) != curves

@@ -33,8 +33,38 @@ pub table Part | label: Str      | span: Span {
   gap          | "Household gap" | delay_span
 }
 
+// What one of the page's controls does to a theory.
+pub type Change =
+  | exposure(Curve)
+  | incubation(Delay)
+  | has_spread(Bool)
+  | gap(Delay)
+  | spread_rate(SpreadRate)
+  | timing(exposure: Curve, incubation: Delay)
+  | everything(Theory)
+
 // The cases expected on each day, from the exposure itself and from spread at home.
 pub data Waves { first: List<F64>, second: List<F64> }
+
+pub fn Theory.after(self, change: Change) -> Theory {
+  // A setting is never lost to a change that's about another.
+  claim result.exposure == @exposure or change is :exposure(_) | :timing(_, _) | :everything(_)
+  claim result.incubation == @incubation
+    or change is :incubation(_) | :timing(_, _) | :everything(_)
+  claim result.has_spread == @has_spread or change is :has_spread(_) | :everything(_)
+  claim result.gap == @gap or change is :gap(_) | :everything(_)
+  claim result.spread_rate == @spread_rate or change is :spread_rate(_) | :everything(_)
+
+  match change {
+    :exposure(exposure) => Theory { ..self, exposure }
+    :incubation(incubation) => Theory { ..self, incubation }
+    :has_spread(has_spread) => Theory { ..self, has_spread }
+    :gap(gap) => Theory { ..self, gap }
+    :spread_rate(spread_rate) => Theory { ..self, spread_rate }
+    :timing(exposure, incubation) => Theory { ..self, exposure, incubation }
+    :everything(theory) => theory
+  }
+}
 
 pub fn Theory.exposed_on(self, day: Day) -> Theory { Theory { ..self, exposure: Curve.on(day) } }
 

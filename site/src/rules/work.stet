@@ -5,7 +5,7 @@ import ./curve { Curve }
 import ./finding { Mark, Misfits }
 import ./places { Place }
 import ./ranking { rank, suspects }
-import ./theory { Theory }
+import ./theory { Change, Theory }
 
 // This is wrong for every village, so there's always something to drag.
 const first_guess = Theory {
@@ -27,7 +27,7 @@ Work is Json
 // Everything that a volunteer can do to their work. A finding comes with the curves that they were
 // looking at, and an undo with the work that was cleared.
 pub type Step =
-  | move_curves(Theory)
+  | move_curves(Change)
   | give_finding(named: List<Day>, seen: Theory)
   | start_over
   | undo_start_over(Work)
@@ -79,7 +79,7 @@ pub fn Casebook.apply(edit self, place: Place, round: Int, step: Step) -> Work? 
 
 fn Work.after(self, step: Step, place: Place) -> Work {
   claim match step {
-    :move_curves(guess) => result.guess == guess and has_same_finding(result, self)
+    :move_curves(change) => result.guess == @guess.after(change) and has_same_finding(result, self)
     :give_finding(named, seen) => result.guess == @guess
       and result.named == named
       and result.misfits == finding.weigh(named, seen, place.village(round: @round))
@@ -95,7 +95,7 @@ fn Work.after(self, step: Step, place: Place) -> Work {
   claim result.round == if step is :next_round { @round + 1 } else { @round }
 
   match step {
-    :move_curves(guess) => Work { ..self, guess }
+    :move_curves(change) => Work { ..self, guess: @guess.after(change) }
     :give_finding(named, seen) => Work {
       ..self,
       named,

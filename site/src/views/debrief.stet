@@ -78,7 +78,7 @@ view Debrief(mark: Mark, on.reconsider, on.close) {
   live named = @village.gatherings.filter(it => (casebook.named else []).has(it.day))
 
   fn show_truth() {
-    casebook.set_guess(@village.truth)
+    casebook.change_guess(:everything(@village.truth))
     on.close()
   }
 

@@ -37,7 +37,7 @@ pub view SpreadPanel() {
         role="switch"
         aria-label="Add a second wave"
         checked={casebook.guess.has_spread}
-        on.change={casebook.set_spread(checked)}
+        on.change={casebook.change_guess(:has_spread(checked))}
       />
     </header>
     if casebook.guess.has_spread {
@@ -50,7 +50,7 @@ pub view SpreadPanel() {
           max="15"
           aria-label="Housemates for every 10 first cases"
           value={casebook.guess.spread_rate}
-          on.input={casebook.set_spread_rate(value)}
+          on.input={casebook.change_guess(:spread_rate(value))}
         />
         <span><b>"{casebook.guess.spread_rate}"</b> " for every 10 first cases"</span>
       </div>

@@ -65,7 +65,7 @@ view Square(pairing: Pairing, limit: Size) {
     style.grid-row={row_of(days)}
     style.--strength="{strength(pairing.misfit, limit)}%"
     data-tip="{day_name(day)} + {days.with_noun("day", "days")}: misfit {pairing.misfit}"
-    on.click={casebook.set_guess(pairing.theory)}
+    on.click={casebook.change_guess(:timing(pairing.theory.exposure, pairing.theory.incubation))}
   ></i>
 }
 
