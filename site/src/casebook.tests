@@ -1,5 +1,5 @@
 import json
-import test_tabs { BrowserTab, css, open_blank_tab, open_tab }
+import test_tabs { BrowserTab, css, open_blank_tab, open_tab, wait }
 import ./rules/theory { Theory }
 import ./steps { curve_of }
 
@@ -327,6 +327,21 @@ test "undoing a fresh start brings back the curves, but doesn't replace a newer 
   expect tab.is_visible(at_the_feast)
   tab.click("See what happened")
   expect tab.texts(css("dialog h2")) == ["A sound finding"]
+}
+
+test "undoing a fresh start doesn't erase the curves that another tab has set since" {
+  (one, other) = (open_tab("/"), open_tab("/"))
+  one.click("Wedding, Sun 7 March")
+  one.click("Start over")
+
+  // A toast stays while the pointer is on it.
+  one.hover("Undo")
+  one.hide()
+  other.type("Incubation from the handbook", "Shigella")
+  wait(5m)
+  one.show()
+  one.click("Undo")
+  expect curve_of(other, "Incubation") == "1 day, 2 days, 4 days"
 }
 
 test "undoing a fresh start doesn't go back a round" {
