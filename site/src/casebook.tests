@@ -239,9 +239,11 @@ test "moving the exposure in a sleeping tab keeps a newer incubation" {
   expect curve_of(tab, "Incubation") == "1 day, 2 days, 4 days"
 }
 
-fn saved_curves(tab: BrowserTab) -> Theory {
-  json.decode<Casebook>(tab.stored(:local, "casebook") else "").work_on(:practice).guess
+fn saved_book(tab: BrowserTab) -> Casebook {
+  json.decode<Casebook>(tab.stored(:local, "casebook") else "")
 }
+
+fn saved_curves(tab: BrowserTab) -> Theory { saved_book(tab).work_on(:practice).guess }
 
 test "each control in a sleeping tab sets what it's for, and keeps the rest of the newer curves" {
   set_time_limit(120s)
@@ -342,6 +344,33 @@ test "undoing a fresh start doesn't erase the curves that another tab has set si
   one.show()
   one.click("Undo")
   expect curve_of(other, "Incubation") == "1 day, 2 days, 4 days"
+}
+
+type OtherTab = idle | heard | slept_through | in_another_village
+
+test "Undo brings back the finding, and the curves unless another tab has set them since" {
+  set_time_limit(120s)
+  (other_tab, moves_here_too) = (OtherTab.all[each(0..4)], each(false, true))
+  tab = open_round_one()
+  name_the_wedding(tab)
+  cleared = saved_curves(tab)
+  tab.click("Start over")
+
+  var book = saved_book(tab)
+  if other_tab != :idle {
+    at = if other_tab == :in_another_village { Place.kiln_hill } else { Place.practice }
+    _ = book.apply(at, 1, :move_curves(:incubation(Curve.on(9))))
+    tab.store(:local, "casebook", json.encode(book), is_heard: other_tab != :slept_through)
+  }
+
+  if moves_here_too { use_control(tab, :exposure) }
+  newest = saved_curves(tab)
+  tab.click("Undo")
+  has_newer_curves = other_tab is :heard | :slept_through
+  expect saved_curves(tab) == if has_newer_curves { newest } else { cleared }
+  expect tab.is_visible("Another tab has set the curves on Practice since, so they were kept.")
+    == has_newer_curves
+  expect is_finding_kept(tab)
 }
 
 test "undoing a fresh start doesn't go back a round" {
