@@ -50,7 +50,7 @@ Tabs share their work, but one that the browser has frozen can miss what another
 - A control saves only what it sets, and leaves the other curves and the finding alone. A square of the map sets the exposure and the incubation, and Show the true curves sets them all.
 - Giving or changing a finding leaves the saved curves alone. A finding is weighed by the curves on its own screen, and replaces any earlier one.
 - A step for a practice round that's over changes nothing. The tab catches up, and says so.
-- Undo brings back what Start over cleared, but keeps a finding that has been given since.
+- Each Start over has its own Undo, which brings back what it cleared. It keeps a finding that has been given since, and curves that another tab has set since.
 
 A browser has no lock on its storage, so if two tabs save within a few milliseconds, one step can be lost.
 

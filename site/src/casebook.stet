@@ -7,13 +7,16 @@ import ./rules/finding { Mark }
 import ./rules/fit { Fit }
 import ./rules/places { Place }
 import ./rules/ranking { rank }
-import ./rules/theory { Change, Part }
-import ./rules/work { Casebook, Step, Work }
+import ./rules/theory { Change, Part, Theory }
+import ./rules/work { Casebook, Step, Work, first_guess }
 
 live saved = storage.slot("casebook", Casebook())
 
 // Tabs share their work, but each can have its own village open.
 live opened = storage.slot("village", Place.alder_ford, area: :session)
+
+// What the curves of a village that was cleared here would be, if no other tab had set them since.
+var own_curves = Map<Place, Theory>()
 
 pub live place = @opened.value
 live work = @saved.value.work_on(@place)
@@ -38,7 +41,9 @@ pub fn set_curve(part: Part, curve: Curve) {
 }
 
 pub fn change_guess(change: Change) {
-  if @guess.after(change) != @guess { _ = save(@place, @round, :move_curves(change)) }
+  if @guess.after(change) == @guess { return }
+  _ = save(@place, @round, :move_curves(change))
+  if @own_curves.get(@place) is some(own) { @own_curves[@place] = own.after(change) }
 }
 
 pub fn give_finding(days: [Day]) { _ = save(@place, @round, :give_finding(days, @guess)) }
@@ -59,8 +64,19 @@ pub action start_over() {
 
   at = @place
   cleared = save(at, @round, :start_over) else return
+  @own_curves[at] = first_guess
   if await toasts.show_with_button("Your work on {at.title} was cleared.", "Undo") {
-    _ = save(at, cleared.round, :undo_start_over(cleared))
+    undo_start_over(at, cleared)
+  }
+}
+
+fn undo_start_over(at: Place, cleared: Work) {
+  own = @own_curves.get(at) else panic("starting over notes the curves")
+  before = save(at, cleared.round, :undo_start_over(cleared, own)) else return
+  if before.guess == own {
+    @own_curves[at] = cleared.guess
+  } else {
+    toasts.show("Another tab has set the curves on {at.title} since, so they were kept.")
   }
 }
 

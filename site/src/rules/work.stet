@@ -8,7 +8,7 @@ import ./ranking { rank, suspects }
 import ./theory { Change, Theory }
 
 // This is wrong for every village, so there's always something to drag.
-const first_guess = Theory {
+pub const first_guess = Theory {
   exposure: Curve(march(15), march(16), march(18)),
   incubation: Curve(3, 5, 7),
 }
@@ -25,12 +25,13 @@ pub data Work {
 Work is Json
 
 // Everything that a volunteer can do to their work. A finding comes with the curves that they were
-// looking at, and an undo with the work that was cleared.
+// looking at. An undo comes with the work that was cleared, and the only curves that it may
+// replace.
 pub type Step =
   | move_curves(Change)
   | give_finding(named: List<Day>, seen: Theory)
   | start_over
-  | undo_start_over(Work)
+  | undo_start_over(cleared: Work, replaceable: Theory)
   | next_round
 
 // `work` is private, so that other files can only change it by a Step.
@@ -84,8 +85,10 @@ fn Work.after(self, step: Step, place: Place) -> Work {
       and result.named == named
       and result.misfits == finding.weigh(named, seen, place.village(round: @round))
     :start_over | :next_round => result.guess == first_guess and has_no_finding(result)
-    :undo_start_over(cleared) => result.guess == cleared.guess
-      and has_same_finding(result, if @named is none { cleared } else { self })
+    :undo_start_over(cleared, replaceable) => has_same_finding(
+      result,
+      if @named is none { cleared } else { self },
+    ) and result.guess == if @guess == replaceable { cleared.guess } else { @guess }
   }
 
   // A finding is only lost to a new one, a fresh start or a new round, and a round is never gone
@@ -102,8 +105,10 @@ fn Work.after(self, step: Step, place: Place) -> Work {
       misfits: finding.weigh(named, seen, place.village(round: @round)),
     }
     :start_over => Work { round: @round }
-    :undo_start_over(cleared) if @named is none => Work { ..cleared, round: @round }
-    :undo_start_over(cleared) => Work { ..self, guess: cleared.guess }
+    :undo_start_over(cleared, replaceable) => {
+      guess = if @guess == replaceable { cleared.guess } else { @guess }
+      if @named is none { Work { ..cleared, guess, round: @round } } else { Work { ..self, guess } }
+    }
     :next_round => Work { round: @round + 1 }
   }
 }
