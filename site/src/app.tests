@@ -1,4 +1,4 @@
-import test_tabs { css, open_tab }
+import test_tabs { css, open_tab, role, wait }
 
 with test_tabs
 
@@ -28,6 +28,16 @@ test "a missing day looks and reads differently from a day with no cases" {
   expect tab.count(css(".days .missing")) == 3
   expect tab.name_of(css(".days li:nth-child(10)")) == "Wed 10 March: nobody fell ill, 0.0 expected"
   expect tab.name_of(css(".days li:nth-child(13)")) == "Sat 13 March: not counted, 11.1 expected"
+}
+
+test "the keys can bring up a day's expected cases" {
+  tab = open_tab("/")
+  tab.click("Wedding, Sun 7 March")
+  tab.type("Incubation from the handbook", "Campylobacter")
+  tab.press_in("Council, Wed 3 March", "shift+tab")
+  for _ in 0..9 { tab.press("right") }
+  wait(1s)
+  expect tab.texts(role(:tooltip)) == ["Wed 10 March: 13 fell ill, 13.3 expected, 0 unexplained"]
 }
 
 test "household spread explains Kiln Hill's second wave, and each wave is drawn at its height" {
