@@ -40,6 +40,30 @@ test "the keys can bring up a day's expected cases" {
   expect tab.texts(role(:tooltip)) == ["Wed 10 March: 13 fell ill, 13.3 expected, 0 unexplained"]
 }
 
+// The map is left out, since sliding the curves gives each square's misfit.
+test "Tab and the right arrow reach every tooltip that the pointer does" {
+  set_time_limit(120s)
+  tab = open_tab("/")
+  tab.click("Reed Crossing")
+  tab.click("Add a second wave")
+  tab.focus("Search")
+  var shown = Set<Text>()
+  loop {
+    tab.press("tab")
+    if tab.is_focused("Search") { break }
+    while tab.count(css("[data-tip]:focus")) == 1 {
+      wait(1s)
+      tip = tab.attribute(css(":focus"), "data-tip") else ""
+      if shown.has(tip) { break }
+      expect tab.texts(role(:tooltip)) == [tip]
+      shown.add(tip)
+      tab.press("right")
+    }
+  }
+
+  expect shown.size == tab.count(css("[data-tip]")) - tab.count(css(".map [data-tip]"))
+}
+
 test "household spread explains Kiln Hill's second wave, and each wave is drawn at its height" {
   tab = open_tab("/")
   tab.click("Kiln Hill")
