@@ -4,7 +4,7 @@ A page on which village health volunteers can practice reading an outbreak. It g
 
 1. Pick a village, and read what the clinic suspects.
 2. Drag the **exposure** and **incubation** curves until the expected wave covers the cases. Switch on **household spread** if there's a second wave. The arrow keys work too, and Escape cancels a drag.
-3. Watch the ranking, and the red blocks that are still unexplained.
+3. Watch the ranking, and the red blocks that are still unexplained. For a day's figures, point at it, or Tab to the chart and use the arrow keys.
 4. **Give your finding,** and hear what really happened.
 
 Five villages teach one thing each, and Practice makes up as many more as you like. Below the curves are a map of every other timing that would fit, and the notebook behind the tally. Your work stays in your browser. This is for teaching, and not for diagnosis.

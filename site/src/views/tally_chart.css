@@ -16,7 +16,7 @@
   border-radius: 4px 4px 0 0;
 }
 
-.days li:hover { background-color: var(--secondary) }
+.days li:is(:hover, :focus-visible) { background-color: var(--secondary) }
 
 .days b {
   z-index: 1;

@@ -1,4 +1,5 @@
 // The tally as a block for each person, with the expected cases drawn over it.
+import widgets/list_keys
 import ../rules/calendar { day_count, day_name }
 import ../rules/fit { DayFit, Fit }
 import ./paths { wave_path }
@@ -6,13 +7,33 @@ import ./paths { wave_path }
 const least_height = 10.0
 
 pub view TallyChart(fit: Fit) {
+  // Tab stops at just this day, and the arrow keys go to the others.
+  var current: Size = 0
+
   // The extra height leaves room for the number above the tallest stack.
   live tallest = fit.days.map(it => max(F64(it.count.known_cases()), it.expected())).max() else 0.0
   live height = max(@tallest * 1.12, least_height)
 
+  fn move_focus(event: KeyEvent) {
+    move = list_keys.move_for(event.key, :row) else return
+    if event.alt or event.meta { return }
+    event.prevent_default()
+    day = list_keys.item_after(move, @current, day_count, :stop, _ => true) else return
+    Window.focus("day-{day}")
+  }
+
   <div class="chart">
     <ol class="days" aria-label="Cases by day">
-      for fitted in fit.days { <Stack fitted={fitted} block_height={100.0 / @height}/> }
+      for fitted in fit.days {
+        <Stack
+          fitted={fitted}
+          block_height={100.0 / @height}
+          id="day-{fitted.day}"
+          tabindex={if fitted.day == @current { 0 } else { -1 }}
+          on.focus={@current = fitted.day}
+          on.keydown={move_focus(event)}
+        />
+      }
     </ol>
     <svg viewBox="0 0 {day_count} {@height}" preserveAspectRatio="none" aria-hidden="true">
       if fit.days.any(it => it.second_wave > 0.0) {
@@ -24,11 +45,12 @@ pub view TallyChart(fit: Fit) {
   </div>
 }
 
-view Stack(fitted: DayFit, block_height: F64) {
+view Stack(fitted: DayFit, block_height: F64, ...li) {
   <li
     class.missing={fitted.count is :missing}
     aria-label={describe(fitted)}
     data-tip={describe(fitted)}
+    ...
   >
     match fitted.count {
       :missing => <b>"?"</b>
