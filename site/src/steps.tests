@@ -8,15 +8,17 @@ pub fn curve_of(tab: BrowserTab, label: Str) -> Text {
     .join(", ")
 }
 
-// Practice round 847 has seven cases and three missing days, so a close fit is 31 or less. Its
-// source was the Cattle market, and the day after that wasn't counted.
-pub fn open_sparse_round() -> BrowserTab {
+pub fn open_round(round: Int) -> BrowserTab {
   tab = open_blank_tab()
-  tab.store(:local, "casebook", `{"work":[["practice",{"round":847}]]}`)
+  tab.store(:local, "casebook", `{"work":[["practice",{"round":` + "{round}" + `}]]}`)
   tab.visit("/")
   tab.click("Practice")
   tab
 }
+
+// Practice round 847 has seven cases and three missing days, so a close fit is 31 or less. Its
+// source was the Cattle market, and the day after that wasn't counted.
+pub fn open_sparse_round() -> BrowserTab { open_round(847) }
 
 pub fn set_incubation_to_one_day(tab: BrowserTab) {
   tab.press_in("Incubation: start", "home")

@@ -1,5 +1,5 @@
 import test_tabs { css, open_tab }
-import ../steps { open_sparse_round, set_incubation_to_one_day }
+import ../steps { open_round, open_sparse_round, set_incubation_to_one_day }
 
 with test_tabs
 
@@ -49,6 +49,13 @@ test "a gathering, the exposure and the arrow line up with the tally's days" {
 
   arrow = tab.bounding_box(css(".arrow"))
   expect (arrow.x + arrow.width).is_near(middles[11], 1.0)
+}
+
+test "the names of gatherings that are two days apart aren't printed over each other" {
+  tab = open_round(43)
+  tab.resize(360, 740)
+  football = tab.bounding_box(css(".pin span", text: "Football final"))
+  expect not football.overlaps(tab.bounding_box(css(".pin span", text: "Cattle market")))
 }
 
 test "the dates run from Monday 1 to Sunday 28" {
