@@ -1,4 +1,6 @@
-import test_tabs { css, open_tab }
+import test_tabs { BrowserTab, css, open_tab }
+import ../rules/calendar { Gathering }
+import ../rules/places { Place }
 import ../steps { open_round, open_sparse_round, set_incubation_to_one_day }
 
 with test_tabs
@@ -56,6 +58,39 @@ test "the names of gatherings that are two days apart aren't printed over each o
   tab.resize(360, 740)
   football = tab.bounding_box(css(".pin span", text: "Football final"))
   expect not football.overlaps(tab.bounding_box(css(".pin span", text: "Cattle market")))
+}
+
+// The widths include the narrowest at which each of the calendar's layouts is used.
+fn expect_a_legible_calendar(tab: BrowserTab, gatherings: [Gathering]) {
+  for width in [320, 360, 600, 860, 1024, 1280] {
+    tab.resize(width, 800)
+    (panel, days) = (tab.bounding_boxes(css(".panel"))[0], tab.bounding_boxes(css(".days li")))
+    (pins, names) = (tab.bounding_boxes(css(".pin")), tab.bounding_boxes(css(".pin span")))
+    for i, gathering in gatherings {
+      day = days[gathering.day]
+      for box in [pins[i], names[i]] {
+        expect (box.x + box.width / 2.0).is_near(day.x + day.width / 2.0, 1.0)
+        expect panel.x <= box.x and box.x + box.width <= panel.x + panel.width
+        expect not (pins[..i] + names[..i]).any(other => box.overlaps(other))
+      }
+    }
+  }
+}
+
+test "each village's gatherings are under their days and clear of each other, at any width" {
+  set_time_limit(120s)
+  tab = open_tab("/")
+  for place in Place.all {
+    tab.click(place.title)
+    expect_a_legible_calendar(tab, place.village().gatherings)
+  }
+}
+
+// These have from two to five gatherings on days in a row.
+test "a crowded round's gatherings are under their days and clear of each other, at any width" {
+  set_time_limit(120s)
+  round = each(4, 24, 27, 43)
+  expect_a_legible_calendar(open_round(round), Place.practice.village(round: round).gatherings)
 }
 
 test "the dates run from Monday 1 to Sunday 28" {
