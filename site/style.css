@@ -42,6 +42,11 @@ h2 { font-family: var(--font-heading); letter-spacing: 0 }
 
 .hint { color: var(--muted-foreground); font-size: 0.82rem }
 
+/* The window's corner has the ranking's buttons, so toasts go beside that column. */
+@media (min-width: 64rem) {
+  .toasts { --toasts-inset: auto max(25rem, 50vw - 19rem) 1rem auto }
+}
+
 @media (max-width: 40rem) {
   .panel { padding-inline: 0.75rem }
 }
