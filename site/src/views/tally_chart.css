@@ -1,6 +1,6 @@
 .chart {
   position: relative;
-  height: clamp(11rem, 100dvh - 38rem, min(22rem, 55vw));
+  height: clamp(11rem, 100dvh - 39rem, min(22rem, 55vw));
   border-bottom: 1.5px solid var(--input);
 }
 

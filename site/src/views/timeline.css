@@ -10,29 +10,40 @@ section { container-type: inline-size; overflow-x: clip }
 .dates small { color: var(--muted-foreground); font-size: 0.62rem }
 .weekend { background: var(--secondary) }
 
-.gatherings { position: relative; height: 3.9rem }
-
-.pin {
-  position: absolute;
-  top: 50%;
+/* Each gathering has --room days to itself, and goes on the first row in which they're free. Those
+   days begin at its own, so the grid is shifted back to center it there. */
+.gatherings {
+  --room: 3;
   display: grid;
-  place-items: center;
-  width: 1.7rem;
-  height: 1.7rem;
-  min-height: 0;
-  padding: 0;
-  border: 1px solid var(--input);
-  border-radius: 50%;
-  background: var(--card);
-  translate: -50% -50%;
+  grid-auto-columns: calc(100% / 28);
+  grid-auto-flow: dense;
+  gap: 1px 0;
+  padding-block: 0.2rem;
+  translate: calc((1 - var(--room)) * 50% / 28);
 }
 
-.pin:hover { border-color: var(--exposure); color: var(--exposure) }
-.pin.exposed { border-color: var(--exposure); background: var(--exposure); color: var(--card) }
+.pin {
+  display: grid;
+  grid-column: var(--date) / span var(--room);
+  place-self: start center;
+  justify-items: center;
+  gap: 0;
+  height: auto;
+  min-height: 0;
+  padding: 0;
+}
 
-/* Names go above and below by turns, so that neighbors don't collide. */
-.pin span { position: absolute; top: 100%; color: var(--foreground); font-size: 0.72rem; white-space: nowrap }
-.pin:nth-child(even) span { top: auto; bottom: 100% }
+.pin :global(svg) {
+  box-sizing: content-box;
+  margin: 0;
+  padding: 0.2rem;
+  border: 1px solid var(--input);
+  border-radius: 50%;
+}
+
+.pin:hover :global(svg) { border-color: var(--exposure); color: var(--exposure) }
+.pin.exposed :global(svg) { border-color: var(--exposure); background: var(--exposure); color: var(--card) }
+.pin span { padding-inline: 2px; font-size: 0.72rem; line-height: 1.1; text-align: center; white-space: normal }
 
 .exposure-row { position: relative }
 .arrow, .invitation { position: absolute; pointer-events: none; user-select: none }
@@ -76,12 +87,14 @@ footer { display: flex; flex-wrap: wrap; align-items: baseline; gap: 0 0.7rem; m
 footer :is(h2, b) { color: var(--exposure) }
 .window { flex: 1 1 auto }
 
+@container (max-width: 48rem) {
+  .gatherings { --room: 4 }
+}
+
 @container (max-width: 34rem) {
   .score { margin-bottom: 0.4rem }
   .dates span:nth-child(even) { color: transparent }
   .dates small { font-size: 0.55rem }
-  .gatherings { height: 5.2rem }
-  .pin { top: calc(50% + 0.75rem); width: 1.5rem; height: 1.5rem }
-  .pin:nth-child(even) { top: calc(50% - 0.75rem) }
+  .gatherings { --room: 5 }
   .pin span { font-size: 0.62rem }
 }

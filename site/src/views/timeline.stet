@@ -79,7 +79,7 @@ view Pin(gathering: Gathering) {
   <button
     class="plain pin"
     class.exposed={casebook.guess.exposure.first <= gathering.day <= casebook.guess.exposure.last}
-    style.left="{percent_across(gathering.day)}%"
+    style.--date={date_of(gathering.day)}
     aria-label="{gathering.name}, {day_name(gathering.day)}"
     on.click={casebook.set_curve(:exposure, Curve.on(gathering.day))}
   >
