@@ -55,6 +55,16 @@ pub fn Theory.after(self, change: Change) -> Theory {
   claim result.gap == @gap or change is :gap(_) | :everything(_)
   claim result.spread_rate == @spread_rate or change is :spread_rate(_) | :everything(_)
 
+  claim match change {
+    :exposure(curve) => result.exposure == curve
+    :incubation(curve) => result.incubation == curve
+    :has_spread(is_on) => result.has_spread == is_on
+    :gap(curve) => result.gap == curve
+    :spread_rate(rate) => result.spread_rate == rate
+    :timing(exposure, incubation) => result.exposure == exposure and result.incubation == incubation
+    :everything(theory) => result == theory
+  }
+
   match change {
     :exposure(exposure) => Theory { ..self, exposure }
     :incubation(incubation) => Theory { ..self, incubation }
