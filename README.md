@@ -16,6 +16,17 @@ It's written in Stet, whose pages are experimental. It has only been tried in Ch
     stet prove          # proves the claims
     stet release        # writes the site to site/dist
 
+## Questions for the owner
+
+Each says what the page does today, and what it could do instead.
+
+1. **Should "None of them" be able to earn "The tally can't tell these apart"?** In round 121, with the clinic's incubation and no spread, the page says that no gathering fits, and an exposure from 12 to 23 March has the same misfit as the truth. Yet "None of them" is told that the tally points elsewhere. That can happen in at least 11 of the first 150 rounds. The rule could weigh it by the trainee's own curves.
+2. **Should following the ranking ever lose the tick, if the fit is as good as the truth's?** In round 49, a slight spread makes the page say "Naming feast fits best", with misfit 20 against the truth's 21. Naming it is "Surer than the tally allows". That, or "The tally can narrow it down further", can happen in at least 6 of the first 150 rounds. The three conditions could lift those marks too.
+3. **Should a tuned spread earn the tick?** It can, for a finding that would otherwise point elsewhere, in at least 20 of the first 150 rounds, but in none of the five villages. The rule could ask for a believable spread.
+4. **Should Practice skip rounds that teach little?** Of the first 1,000, five have fewer than 12 cases, 37 open on a close fit, and in five the true curves aren't a close fit. With so few cases, a gathering that explains 1 of 7 can be the Best fit, as in round 847. Making such rounds again would change them for anyone who has saved work there.
+5. **Should Show the true curves, and Next village in Practice, have an Undo?** The first replaces the trainee's curves for good, and the second the whole round.
+6. **Should the page say when it can't read its saved work?** It opens with every village blank, and keeps the damaged text under the key `casebook.unread`.
+
 ## What the brief left open
 
 These were decided here, and no epidemiologist has reviewed them. The owner has confirmed the first answer and the thresholds.
@@ -60,7 +71,7 @@ The proofs are about the files in rules/, for any tally and curves. They cover t
 
 **Each reported case is counted on exactly one day.** It's proved that everyone who is reported is counted on the earliest day given for them, that nobody else is, and that the days add up to the number of people. Each day's cases, and the total, are split between explained and unexplained, with none lost.
 
-**Missing days are distinct from days with no cases.** It's proved that a day is missing just when its round was skipped and nobody is counted on it. The wave's size, the total misfit and the ranking's limit for a close fit are worked out from all of the counted days and no others, so what a theory expects on a missing day changes none of them. A day with no cases costs at least two points for each case that was expected. That the size is the likeliest one, and what a day with cases costs, are only tested.
+**Missing days are distinct from days with no cases.** It's proved that a day is missing just when its round was skipped and nobody is counted on it. The wave's size, the total misfit and the ranking's limit for a close fit are worked out from all of the counted days and no others, so two theories that expect the same share of their cases on each counted day get the same size. But the size stops at twice the tally, so a wave that falls mostly on missing days can be left too low for the counted ones, which raises its misfit. A day with no cases costs at least two points for each case that was expected. That the size is the likeliest one, and what a day with cases costs, are only tested.
 
 **A gathering never explains illness that began before it.** It's proved that no case is expected or explained on or before the first day of exposure, with or without household spread, and that the ranking never credits a gathering with more cases than began after it. "Already ill by that day" is just the people whose illness began on or before it.
 
@@ -82,7 +93,7 @@ The suspects are just those marked Best fit or Unresolved, and a gathering that 
 
 **A finding that meets the three conditions is never told that the tally points elsewhere.** That's proved of the mark, for any village and curves. It's also proved that a finding is saved with its two misfits just when it meets the first two conditions, that they're the lowest among those named and the true curves', that it's told that the tally can't tell only if it meets the third too, and that the misfits change no other mark. The debrief's words and tick are only tested.
 
-**A finding keeps its mark and its misfits.** It's proved that moving a curve changes no village's mark or misfits, and that a finding is only lost by giving another, starting over or going on to the next round. Each step does what "Several tabs, and Undo" says, and never touches another village or another round. The compiler checks that the page only writes to storage in `save` and `open`, in casebook.stet. That `save` uses the newest saved work, that each control sends the right step, and that the work survives a reload are only tested.
+**A finding keeps its mark and its misfits.** It's proved that moving a curve changes no village's mark or misfits, and that a finding is only lost by giving another, starting over or going on to the next round. A change to the curves sets just the settings that it names, Undo replaces only the curves that it's told it may, and no step touches another village or another round. The compiler checks that the page only writes to storage in `save` and `open`, in casebook.stet. That `save` uses the newest saved work, that each control sends the right step, that Undo stays on offer and knows which curves its own tab set, and that the work survives a reload are only tested.
 
 It's also proved that a dragged curve stays within its lane, and that the part that's held goes where it's pulled if there's room.
 
@@ -90,10 +101,10 @@ It's also proved that a dragged curve stays within its lane, and that the part t
 
 The waves, their size and the misfit are compared with slow models and with sums done by hand. Other tests check that each village's notebook becomes the right tally and supports its lesson, and that the map of timings has its best squares in the right places. A practice village is checked at run time as it's made, and is made again if its tally points away from the truth.
 
-Nothing that the page draws is proved. Page tests read back its figures, lists and drawings, and try dragging, interrupted touches, the keys, half-filled forms, two tabs, a tab that slept through another's saves, damaged or full storage, and a phone's screen.
+Nothing that the page draws is proved. Page tests read back its figures, lists and drawings, and try dragging, interrupted touches, the keys, half-filled forms, two tabs, a tab that slept through another's saves, damaged or full storage, a phone's screen, and a crowded calendar at six widths.
 
 ## The code
 
 In site/src, rules/ has the rules and their claims, casebook.stet has the state and saves it, and views/ has what's drawn.
 
-The page uses Stet's look, icons, tabs, dialog, toasts, tooltips and data table. It leaves out two parts that might have fitted. widgets/range_slider has two thumbs, where a curve has three and also slides as a whole. extra/undo keeps a history, and the only Undo here is for Start over. The ranking is a list of buttons and not a data table, since its order is the answer and mustn't be re-sorted.
+The page uses Stet's look, icons, tabs, dialog, toasts, tooltips, list keys and data table. It leaves out two parts that might have fitted. widgets/range_slider has two thumbs, where a curve has three and also slides as a whole. extra/undo keeps a history, and the only Undo here is for Start over. The ranking is a list of buttons and not a data table, since its order is the answer and mustn't be re-sorted.

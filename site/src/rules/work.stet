@@ -7,7 +7,8 @@ import ./places { Place }
 import ./ranking { rank, suspects }
 import ./theory { Change, Theory }
 
-// This is wrong for every village, so there's always something to drag.
+// This is wrong for each village of the course, so that there's something to drag. It happens to
+// fit about one practice round in thirty.
 pub const first_guess = Theory {
   exposure: Curve(march(15), march(16), march(18)),
   incubation: Curve(3, 5, 7),
