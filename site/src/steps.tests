@@ -1,5 +1,6 @@
 // Steps and questions that several page tests share.
 import test_tabs { BrowserTab, open_blank_tab }
+import ./rules/calendar { march }
 
 // What the start, peak and end of a curve say that they are.
 pub fn curve_of(tab: BrowserTab, label: Str) -> Text {
@@ -23,4 +24,15 @@ pub fn open_sparse_round() -> BrowserTab { open_round(847) }
 pub fn set_incubation_to_one_day(tab: BrowserTab) {
   tab.press_in("Incubation: start", "home")
   tab.press_in("Incubation: end", "home")
+}
+
+// Takes the exposure's start, peak and end to these dates in March, by the arrow keys.
+pub fn set_exposure(tab: BrowserTab, start: Int, peak: Int, end: Int) {
+  tab.press_in("Exposure: end", "end")
+  for (grip, date) in [("start", start), ("end", end), ("peak", peak)] {
+    handle = "Exposure: {grip}"
+    day = tab.attribute(handle, "aria-valuenow")?.to_int() else panic("a handle gives its day")
+    days = march(date) - day
+    for _ in 0..days.abs() { tab.press_in(handle, if days < 0 { "left" } else { "right" }) }
+  }
 }

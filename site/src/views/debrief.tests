@@ -1,4 +1,5 @@
 import test_tabs { BrowserTab, css, open_blank_tab, open_tab }
+import ../steps { open_round, set_exposure }
 
 with test_tabs
 
@@ -228,4 +229,63 @@ test "a finding that was saved without misfits keeps its mark, though its curves
   tab.click("See what happened")
   expect debrief(tab) == ["The tally points elsewhere", "Wedding", "No gathering"]
   expect tab.count(css(".solved")) == 0
+}
+
+// Round 121 came from a gathering and then spread at home, so with no spread, no gathering fits.
+fn open_round_121() -> BrowserTab {
+  tab = open_round(121)
+  tab.type("Incubation from the handbook", "Shigella")
+  expect tab.texts(css(".verdict b")) == ["No gathering fits"]
+  tab
+}
+
+test "naming none earns the tick if a lasting source fits as well as the truth, and keeps it" {
+  tab = open_round_121()
+  set_exposure(tab, 12, 12, 23)
+  give_finding(tab, ["None of them"])
+  expect debrief(tab) == ["The tally can't tell these apart", "No gathering", "16", "16"]
+  expect tab.has_text(css("dialog"), "the sick and the well where they went and what they drank")
+  expect tab.count(css(".solved")) == 1
+
+  tab.click("Show the true curves")
+  tab.reload()
+  tab.click("See what happened")
+  expect debrief(tab) == ["The tally can't tell these apart", "No gathering", "16", "16"]
+  expect tab.count(css(".solved")) == 1
+}
+
+test "naming none is weighed by the misfit above the chart, up to six points over the truth's" {
+  tab = open_round_121()
+  set_exposure(tab, 7, 15, 23)
+  expect tab.has_text(css(".score"), "Misfit 22,")
+  give_finding(tab, ["None of them"])
+  expect debrief(tab) == ["The tally can't tell these apart", "No gathering", "22", "16"]
+
+  tab.press("escape")
+  tab.press_in("Exposure: start", "left")
+  tab.click("See what happened")
+  expect debrief(tab) == ["The tally can't tell these apart", "No gathering", "22", "16"]
+  tab.click("Change my finding")
+  tell(tab, ["None of them"])
+  expect debrief(tab) == ["The tally points elsewhere", "No gathering", "Naming feast", "23", "16"]
+  expect tab.count(css(".solved")) == 0
+}
+
+test "naming none in Kiln Hill points elsewhere, and is shown how much better the truth fits" {
+  tab = open_tab("/")
+  tab.click("Kiln Hill")
+  tab.type("Incubation from the handbook", "Shigella")
+  set_exposure(tab, 4, 6, 17)
+  give_finding(tab, ["None of them"])
+  expect debrief(tab) == ["The tally points elsewhere", "No gathering", "Naming feast", "50", "17"]
+  expect tab.count(css(".solved")) == 0
+}
+
+test "naming none in Stony Field is sound, and shows no misfits, however the curves fit" {
+  tab = open_tab("/")
+  tab.click("Stony Field")
+  tab.type("Incubation from the handbook", each("Cholera", "Norovirus"))
+  if each(false, true) { set_exposure(tab, 5, 11, 20) }
+  give_finding(tab, ["None of them"])
+  expect debrief(tab) == ["A sound finding", "No gathering", "No gathering"]
 }
