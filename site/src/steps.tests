@@ -33,6 +33,8 @@ pub fn set_exposure(tab: BrowserTab, start: Int, peak: Int, end: Int) {
     handle = "Exposure: {grip}"
     day = tab.attribute(handle, "aria-valuenow")?.to_int() else panic("a handle gives its day")
     days = march(date) - day
-    for _ in 0..days.abs() { tab.press_in(handle, if days < 0 { "left" } else { "right" }) }
+    for _ in 0..days.abs() {
+      tab.press_in(handle, if days < 0 { "left" } else { "right" })
+    }
   }
 }

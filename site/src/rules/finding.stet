@@ -51,7 +51,11 @@ pub fn weigh(named: [Day], guess: Theory, village: Village) -> Misfits? {
   claim (result is not none) == follows_the_evidence(named, guess, village)
   claim if result is some(misfits) {
     misfits.truth == Fit(village.tally(), village.truth).misfit
-      and misfits.named == lowest_misfit(named, ranked)
+      and if named.size == 0 {
+        misfits.named == Fit(village.tally(), guess).misfit
+      } else {
+        misfits.named == lowest_misfit(named, ranked)
+      }
   }
 
   tally = village.tally()
@@ -87,13 +91,23 @@ fn lowest_misfit(named: [Day], ranked: [Candidate]) -> Size? {
   ranked.filter(it => named.has(it.trial.gathering.day)).map(it => it.trial.misfit).min()
 }
 
-// The finding names just what the volunteer's ranking puts forward, with the clinic's incubation.
+// The finding names just what the volunteer's ranking puts forward, which may be no gathering, with
+// the clinic's incubation.
 spec fn follows_the_evidence(named: [Day], guess: Theory, village: Village) -> Bool {
   ranked = rank(village.tally(), guess, village.gatherings)
-  named.size > 0 and guess.incubation == village.illness.incubation and every day: Day {
+  guess.incubation == village.illness.incubation and every day: Day {
     named.has(day) == any it in ranked {
       it.trial.gathering.day == day and it.standing is :best | :unresolved
     }
+  }
+}
+
+// A finding fits as well as any gathering that it names, or if it names none, as its own curves.
+spec fn fits_about_as_well_as_the_truth(named: [Day], guess: Theory, village: Village) -> Bool {
+  limit = Fit(village.tally(), village.truth).misfit + 6
+  if named.size == 0 { return Fit(village.tally(), guess).misfit <= limit }
+  any it in rank(village.tally(), guess, village.gatherings) {
+    named.has(it.trial.gathering.day) and it.trial.misfit <= limit
   }
 }
 
@@ -106,11 +120,7 @@ pub proof fn good_reasoning_is_never_mistaken(
   supported: [Day],
 ) {
   require follows_the_evidence(named, guess, village)
-  require any it in rank(village.tally(), guess, village.gatherings) {
-    named.has(it.trial.gathering.day)
-      and it.trial.misfit <= Fit(village.tally(), village.truth).misfit + 6
-  }
-
+  require fits_about_as_well_as_the_truth(named, guess, village)
   claim mark(named, supported, weigh(named, guess, village)) is not :mistaken(_)
 }
 
