@@ -20,7 +20,6 @@ It's written in Stet, whose pages are experimental. It has only been tried in Ch
 
 Each says what the page does today, and what it could do instead.
 
-1. **Should "None of them" be able to earn "The tally can't tell these apart"?** In round 121, with the clinic's incubation and no spread, the page says that no gathering fits, and an exposure from 12 to 23 March has the same misfit as the truth. Yet "None of them" is told that the tally points elsewhere. That can happen in at least 11 of the first 150 rounds. The rule could weigh it by the trainee's own curves.
 2. **Should following the ranking ever lose the tick, if the fit is as good as the truth's?** In round 49, a slight spread makes the page say "Naming feast fits best", with misfit 20 against the truth's 21. Naming it is "Surer than the tally allows". That, or "The tally can narrow it down further", can happen in at least 6 of the first 150 rounds. The three conditions could lift those marks too.
 3. **Should a tuned spread earn the tick?** It can, for a finding that would otherwise point elsewhere, in at least 20 of the first 150 rounds, but in none of the five villages. The rule could ask for a believable spread.
 4. **Should Practice skip rounds that teach little?** Of the first 1,000, five have fewer than 12 cases, 37 open on a close fit, and in five the true curves aren't a close fit. With so few cases, a gathering that explains 1 of 7 can be the Best fit, as in round 847. Making such rounds again would change them for anyone who has saved work there.
@@ -44,9 +43,9 @@ These were decided here, and no epidemiologist has reviewed them. The owner has 
 
 A wrong story can fit a tally as well as the true one. So a finding that would be told "The tally points elsewhere" is told **"The tally can't tell these apart"** instead, and gets its tick, if all of these hold as it's given:
 
-- It names at least one gathering, and just those that the ranking shows as Best fit or Unresolved.
+- It names just the gatherings that the ranking shows as Best fit or Unresolved, or is "None of them" when there are none.
 - The incubation curve is exactly that of the clinic's illness.
-- The lowest misfit among those named is at most 6 points above the true curves' misfit. Any lower misfit counts too.
+- Its misfit is at most 6 points above the true curves' misfit. Any lower misfit counts too. A finding's misfit is the lowest among those named, and for "None of them" it's that of your own curves, as shown above the chart.
 
 That debrief gives both misfits and what really happened, and says to ask the sick and the well where they went and what they drank. If only the last condition fails, the headline stays, and the debrief gives both misfits.
 
@@ -91,7 +90,7 @@ The suspects are just those marked Best fit or Unresolved, and a gathering that 
 
 **A finding gets the mark that it should.** It's proved that a finding is marked against the suspects under the true incubation and spread. It's sound just when it names the same gatherings. It's "Surer than the tally allows" just when it names some of them, but not all, and no others. It's "The tally can narrow it down further" just when there's at least one, and it names them all and another.
 
-**A finding that meets the three conditions is never told that the tally points elsewhere.** That's proved of the mark, for any village and curves. It's also proved that a finding is saved with its two misfits just when it meets the first two conditions, that they're the lowest among those named and the true curves', that it's told that the tally can't tell only if it meets the third too, and that the misfits change no other mark. The debrief's words and tick are only tested.
+**A finding that meets the three conditions is never told that the tally points elsewhere.** That's proved of the mark, for any village and curves. It's also proved that a finding is saved with its two misfits just when it meets the first two conditions, that they're its own and the true curves', that it's told that the tally can't tell only if it meets the third too, and that the misfits change no other mark. The debrief's words and tick are only tested.
 
 **A finding keeps its mark and its misfits.** It's proved that moving a curve changes no village's mark or misfits, and that a finding is only lost by giving another, starting over or going on to the next round. A change to the curves sets just the settings that it names, Undo replaces only the curves that it's told it may, and no step touches another village or another round. The compiler checks that the page only writes to storage in `save` and `open`, in casebook.stet. That `save` uses the newest saved work, that each control sends the right step, that Undo stays on offer and knows which curves its own tab set, and that the work survives a reload are only tested.
 

@@ -6,7 +6,8 @@ import ./ranking { Candidate, margin, rank, suspects }
 import ./theory { Theory }
 import ./village { Village }
 
-// The lowest misfit among the gatherings that were named, and the misfit of the true curves.
+// `named` is the lowest misfit among the gatherings that were named, or if none was, the misfit of
+// the volunteer's own curves. `truth` is the misfit of the true curves.
 pub data Misfits { named: Size, truth: Size }
 Misfits is Json
 
@@ -61,9 +62,11 @@ pub fn weigh(named: [Day], guess: Theory, village: Village) -> Misfits? {
   tally = village.tally()
   candidates = rank(tally, guess, village.gatherings)
   if guess.incubation != village.illness.incubation { return none }
-  if named.is_empty() or not names_the_suspects(named, candidates) { return none }
+  if not names_the_suspects(named, candidates) { return none }
+  truth = Fit(tally, village.truth).misfit
+  if named.is_empty() { return Misfits { named: Fit(tally, guess).misfit, truth } }
   prove any it in candidates { it.trial.gathering.day == named[0] }
-  Misfits { named: try lowest_misfit(named, candidates), truth: Fit(tally, village.truth).misfit }
+  Misfits { named: try lowest_misfit(named, candidates), truth }
 }
 
 fn names_the_suspects(named: [Day], ranked: [Candidate]) -> Bool {

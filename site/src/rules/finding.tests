@@ -33,3 +33,11 @@ test "only a sound finding, or one that fits as well as the truth, earns a tick"
   marks: List<Mark> = [:sound, :fits_as_well(misfits), :too_sure, :too_broad, :mistaken(misfits)]
   expect marks.map(it => it.earns_tick()) == [true, true, false, false, false]
 }
+
+test "naming none is only weighed with the clinic's incubation, and when nothing is suspected" {
+  village = Place.practice.village(round: 121)
+  lasting = Theory { exposure: Curve(11, 11, 22), incubation: village.illness.incubation }
+  expect weigh([], lasting, village) == Misfits { named: 16, truth: 16 }
+  expect weigh([], Theory { ..lasting, incubation: Curve(1, 2, 3) }, village) is none
+  expect weigh([], village.truth, village) is none
+}

@@ -289,3 +289,14 @@ test "naming none in Stony Field is sound, and shows no misfits, however the cur
   give_finding(tab, ["None of them"])
   expect debrief(tab) == ["A sound finding", "No gathering", "No gathering"]
 }
+
+test "naming none keeps its mark if it was saved without misfits, though its curves fit" {
+  tab = open_round_121()
+  set_exposure(tab, 12, 12, 23)
+  saved = tab.stored(:local, "casebook") else ""
+  tab.store(:local, "casebook", saved.replace(`"round":121`, `"named":[],"round":121`))
+  tab.reload()
+  tab.click("See what happened")
+  expect debrief(tab) == ["The tally points elsewhere", "No gathering", "Naming feast"]
+  expect tab.count(css(".solved")) == 0
+}
