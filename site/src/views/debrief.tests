@@ -300,3 +300,67 @@ test "naming none keeps its mark if it was saved without misfits, though its cur
   expect debrief(tab) == ["The tally points elsewhere", "No gathering", "Naming feast"]
   expect tab.count(css(".solved")) == 0
 }
+
+fn open_with_spread(round: Int) -> BrowserTab {
+  tab = open_round(round)
+  tab.type("Incubation from the handbook", "E. coli O157")
+  tab.click("Add a second wave")
+  tab
+}
+
+const naming_feast = "Naming feast on Sun 7 March"
+
+test "naming the ranking's best fit isn't too sure, unless the truth fits clearly better" {
+  tab = open_with_spread(49)
+  expect tab.texts(css(".verdict b")) == ["Naming feast fits best,"]
+  give_finding(tab, [naming_feast])
+  expect debrief(tab) == ["The tally can't tell these apart", "Naming feast", "27", "21"]
+  expect tab.count(css(".solved")) == 1
+
+  tab.press("escape")
+  tab.type("Housemates for every 10 first cases", "4")
+  tab.click("See what happened")
+  expect debrief(tab) == ["The tally can't tell these apart", "Naming feast", "27", "21"]
+  tab.click("Change my finding")
+  tell(tab, [naming_feast])
+  both = "Naming feast and Cattle market"
+  expect debrief(tab) == ["Surer than the tally allows", "Naming feast", both, "29", "21"]
+  expect tab.has_text(css("dialog"), "the true curves fit better by more than 6 points")
+  expect tab.count(css(".solved")) == 0
+}
+
+test "naming both that the ranking leaves unresolved isn't too broad" {
+  tab = open_with_spread(41)
+  give_finding(tab, ["Wedding on Thu 11 March", "Football final on Fri 12 March"])
+  expect debrief(tab)
+    == ["The tally can't tell these apart", "Wedding and Football final", "23", "17"]
+  expect tab.count(css(".solved")) == 1
+  expect tab.texts(css(".candidate:has(.warning) .similar")).sorted()
+    == ["Unresolved against Football final", "Unresolved against Wedding"]
+}
+
+test "a saved finding that was too sure or too broad gains the tick only by its saved misfits" {
+  set_time_limit(120s)
+  (round, named, headline) = each(
+    (49, "[6]", "Surer than the tally allows"),
+    (41, "[10,11]", "The tally can narrow it down further"),
+  )
+
+  tab = open_with_spread(round)
+  curves = tab.stored(:local, "casebook") else ""
+  for (misfits, expected, figures, ticks) in [
+    ("", headline, "", 0),
+    (`"misfits":{"named":28,"truth":21},`, headline, "28 21", 0),
+    (`"misfits":{"named":27,"truth":21},`, "The tally can't tell these apart", "27 21", 1),
+  ] {
+    tab.store(
+      :local,
+      "casebook",
+      curves.replace(`"round"`, `"named":` + named + "," + misfits + `"round"`),
+    )
+    tab.reload()
+    tab.click("See what happened")
+    expect debrief(tab)[0] == expected and tab.count(css(".solved")) == ticks
+    expect tab.texts(css("dialog dl + dl dd")).join(" ") == figures
+  }
+}
