@@ -114,9 +114,9 @@ spec fn fits_about_as_well_as_the_truth(named: [Day], guess: Theory, village: Vi
   }
 }
 
-// Someone who follows the evidence to a fit about as good as the truth's is never told that they
-// misread the tally, whatever the true spread would have supported.
-pub proof fn good_reasoning_is_never_mistaken(
+// Someone who follows the evidence to a fit about as good as the truth's always gets the tick,
+// whatever the true spread would have supported.
+pub proof fn good_reasoning_earns_the_tick(
   named: [Day],
   guess: Theory,
   village: Village,
@@ -124,7 +124,7 @@ pub proof fn good_reasoning_is_never_mistaken(
 ) {
   require follows_the_evidence(named, guess, village)
   require fits_about_as_well_as_the_truth(named, guess, village)
-  claim mark(named, supported, weigh(named, guess, village)) is not :mistaken(_)
+  claim mark(named, supported, weigh(named, guess, village)).earns_tick()
 }
 
 // The misfits leave every other mark as it is.
