@@ -20,7 +20,6 @@ It's written in Stet, whose pages are experimental. It has only been tried in Ch
 
 Each says what the page does today, and what it could do instead.
 
-2. **Should following the ranking ever lose the tick, if the fit is as good as the truth's?** In round 49, a slight spread makes the page say "Naming feast fits best", with misfit 20 against the truth's 21. Naming it is "Surer than the tally allows". That, or "The tally can narrow it down further", can happen in at least 6 of the first 150 rounds. The three conditions could lift those marks too.
 3. **Should a tuned spread earn the tick?** It can, for a finding that would otherwise point elsewhere, in at least 20 of the first 150 rounds, but in none of the five villages. The rule could ask for a believable spread.
 4. **Should Practice skip rounds that teach little?** Of the first 1,000, five have fewer than 12 cases, 37 open on a close fit, and in five the true curves aren't a close fit. With so few cases, a gathering that explains 1 of 7 can be the Best fit, as in round 847. Making such rounds again would change them for anyone who has saved work there.
 5. **Should Show the true curves, and Next village in Practice, have an Undo?** The first replaces the trainee's curves for good, and the second the whole round.
@@ -41,17 +40,17 @@ These were decided here, and no epidemiologist has reviewed them. The owner has 
 
 ## When the tally can't tell
 
-A wrong story can fit a tally as well as the true one. So a finding that would be told "The tally points elsewhere" is told **"The tally can't tell these apart"** instead, and gets its tick, if all of these hold as it's given:
+A wrong story can fit a tally as well as the true one. So a finding that isn't sound is told **"The tally can't tell these apart"**, and gets its tick, if all of these hold as it's given:
 
 - It names just the gatherings that the ranking shows as Best fit or Unresolved, or is "None of them" when there are none.
 - The incubation curve is exactly that of the clinic's illness.
 - Its misfit is at most 6 points above the true curves' misfit. Any lower misfit counts too. A finding's misfit is the lowest among those named, and for "None of them" it's that of your own curves, as shown above the chart.
 
-That debrief gives both misfits and what really happened, and says to ask the sick and the well where they went and what they drank. If only the last condition fails, the headline stays, and the debrief gives both misfits.
+That debrief gives both misfits and what really happened, and says to ask the sick and the well where they went and what they drank. If only the last condition fails, the finding gets its usual headline, and the debrief gives both misfits. A sound finding never shows them.
 
-A finding keeps its mark and its misfits until you give another, start over or go on to the next practice round, whatever happens to the curves. So backing out of Change my finding leaves it as it was. One that was saved without misfits keeps its mark too, until it's given again.
+A finding keeps its mark and its misfits until you give another, start over or go on to the next practice round, whatever happens to the curves. So backing out of Change my finding leaves it as it was. The mark is worked out from the misfits that were saved, so a finding that was saved without any isn't lifted until it's given again.
 
-**The rule's limit.** It's a simple rule, and can't settle every tally. It compares two misfits, and doesn't ask whether the household spread is believable, so a spread that's tuned until an innocent gathering fits can earn the tick. And a finding that fits just as well with any other incubation, even one that's a day off, is still told that the tally points elsewhere.
+**The rule's limit.** It's a simple rule, and can't settle every tally. It compares two misfits, and doesn't ask whether the household spread is believable, so a spread that's tuned until an innocent gathering fits can earn the tick. And a finding that fits just as well with any other incubation, even one that's a day off, gets no tick unless it's sound.
 
 ## Several tabs, and Undo
 
@@ -88,9 +87,9 @@ The proofs are about the files in rules/, for any tally and curves. They cover t
 
 The suspects are just those marked Best fit or Unresolved, and a gathering that explains some cases is never let off while a worse fit is suspected. The sentence above the ranking only announces a gathering that beats every other by more than 6 points.
 
-**A finding gets the mark that it should.** It's proved that a finding is marked against the suspects under the true incubation and spread. It's sound just when it names the same gatherings. It's "Surer than the tally allows" just when it names some of them, but not all, and no others. It's "The tally can narrow it down further" just when there's at least one, and it names them all and another.
+**A finding gets the mark that it should.** It's proved that a finding is marked against the suspects under the true incubation and spread. It's sound just when it names the same gatherings. Unless the three conditions lift it, it's "Surer than the tally allows" just when it names some of them, but not all, and no others, and "The tally can narrow it down further" just when there's at least one, and it names them all and another.
 
-**A finding that meets the three conditions is never told that the tally points elsewhere.** That's proved of the mark, for any village and curves. It's also proved that a finding is saved with its two misfits just when it meets the first two conditions, that they're its own and the true curves', that it's told that the tally can't tell only if it meets the third too, and that the misfits change no other mark. The debrief's words and tick are only tested.
+**A finding that meets the three conditions always gets the tick.** That's proved of the mark, for any village and curves, and for "None of them" too. It's also proved that a finding is saved with its two misfits just when it meets the first two conditions, that they're its own and the true curves', that it's told that the tally can't tell only if it meets the third too, and that otherwise the misfits leave its headline as it is. The debrief's words, and that the page draws the tick, are only tested.
 
 **A finding keeps its mark and its misfits.** It's proved that moving a curve changes no village's mark or misfits, and that a finding is only lost by giving another, starting over or going on to the next round. A change to the curves sets just the settings that it names, Undo replaces only the curves that it's told it may, and no step touches another village or another round. The compiler checks that the page only writes to storage in `save` and `open`, in casebook.stet. That `save` uses the newest saved work, that each control sends the right step, that Undo stays on offer and knows which curves its own tab set, and that the work survives a reload are only tested.
 

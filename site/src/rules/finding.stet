@@ -11,7 +11,13 @@ import ./village { Village }
 pub data Misfits { named: Size, truth: Size }
 Misfits is Json
 
-pub type Mark = sound | fits_as_well(Misfits) | too_sure | too_broad | mistaken(Misfits?)
+// A mark without a tick has misfits if the finding followed the ranking, but the truth fits better.
+pub type Mark =
+  | sound
+  | fits_as_well(Misfits)
+  | too_sure(Misfits?)
+  | too_broad(Misfits?)
+  | mistaken(Misfits?)
 
 pub fn Mark.earns_tick(self) -> Bool { self is :sound | :fits_as_well(_) }
 
@@ -22,28 +28,32 @@ pub fn mark(named: [Day], supported: [Day], misfits: Misfits?) -> Mark {
   spec adds_another = any day in named { not supported.has(day) }
   claim (result == :sound) == every day: Day { named.has(day) == supported.has(day) }
 
+  // The tick is for a sound finding or one that's about as good as the truth, and for no other.
+  spec is_as_good = misfits is some(both) and both.named <= both.truth + 6
+  claim result.earns_tick() == (result == :sound or is_as_good)
+
   // Too sure is some of the suspects and nobody else. Too broad is all of them and somebody else.
-  claim (result == :too_sure) == (named.size > 0 and leaves_one_out and not adds_another)
-  claim (result == :too_broad) == (supported.size > 0 and adds_another and not leaves_one_out)
+  claim if not is_as_good {
+    (result is :too_sure(_)) == (named.size > 0 and leaves_one_out and not adds_another)
+      and (result is :too_broad(_)) == (supported.size > 0 and adds_another and not leaves_one_out)
+  }
 
   // Nobody is told that they were on the right track unless they named a real suspect.
-  claim if result is :too_sure | :too_broad {
+  claim if result is :too_sure(_) | :too_broad(_) {
     any day in named { supported.has(day) }
   }
 
   // A finding that's clearly worse than the truth never passes, and the debrief can say why.
   claim if result is :fits_as_well(shown) { misfits == shown and shown.named <= shown.truth + 6 }
-  claim if result is :mistaken(shown) { shown == misfits }
+  claim if result is :too_sure(shown) | :too_broad(shown) | :mistaken(shown) { shown == misfits }
 
   names_all = supported.all(day => named.has(day))
   names_no_others = named.all(day => supported.has(day))
   if names_all and names_no_others { return :sound }
-  if names_no_others and not named.is_empty() { return :too_sure }
-  if names_all and not supported.is_empty() { return :too_broad }
-  match misfits {
-    some(both) if both.named <= both.truth + margin => :fits_as_well(both)
-    else => :mistaken(misfits)
-  }
+  if misfits is some(both) and both.named <= both.truth + margin { return :fits_as_well(both) }
+  if names_no_others and not named.is_empty() { return :too_sure(misfits) }
+  if names_all and not supported.is_empty() { return :too_broad(misfits) }
+  :mistaken(misfits)
 }
 
 // Sets a finding beside the truth, if it follows from the volunteer's curves and the clinic's word.
@@ -127,15 +137,21 @@ pub proof fn good_reasoning_earns_the_tick(
   claim mark(named, supported, weigh(named, guess, village)).earns_tick()
 }
 
-// The misfits leave every other mark as it is.
-pub proof fn only_a_mistaken_mark_is_lifted(named: [Day], supported: [Day], misfits: Misfits?) {
-  claim mark(named, supported, none) is :mistaken(_)
-    or mark(named, supported, misfits) == mark(named, supported, none)
+// The misfits either lift a mark to "can't tell", or leave its headline as it is.
+pub proof fn misfits_only_lift_a_mark(named: [Day], supported: [Day], misfits: Misfits?) {
+  spec weighed = mark(named, supported, misfits)
+  claim match mark(named, supported, none) {
+    :sound => weighed == :sound
+    :fits_as_well(_) => false
+    :too_sure(_) => weighed is :too_sure(_) | :fits_as_well(_)
+    :too_broad(_) => weighed is :too_broad(_) | :fits_as_well(_)
+    :mistaken(_) => weighed is :mistaken(_) | :fits_as_well(_)
+  }
 }
 
 expect mark([], [], none) == :sound
-expect mark([6], [6, 5], none) == :too_sure
-expect mark([5, 6], [6], none) == :too_broad
+expect mark([6], [6, 5], none) == :too_sure(none)
+expect mark([5, 6], [6], none) == :too_broad(none)
 expect mark([5, 7], [5, 6], none) == :mistaken(none)
 expect mark([], [6], none) == :mistaken(none)
 expect mark([6], [], none) == :mistaken(none)

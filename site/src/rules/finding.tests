@@ -30,7 +30,13 @@ test "a misfit far below the truth's counts too" {
 test "only a sound finding, or one that fits as well as the truth, earns a tick" (
   misfits: Misfits,
 ) {
-  marks: List<Mark> = [:sound, :fits_as_well(misfits), :too_sure, :too_broad, :mistaken(misfits)]
+  marks: List<Mark> = [
+    :sound,
+    :fits_as_well(misfits),
+    :too_sure(misfits),
+    :too_broad(misfits),
+    :mistaken(misfits),
+  ]
   expect marks.map(it => it.earns_tick()) == [true, true, false, false, false]
 }
 

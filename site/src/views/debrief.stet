@@ -102,9 +102,11 @@ view Debrief(mark: Mark, on.reconsider, on.close) {
         "Your finding fits about as well as the truth, or better, so counting cases can't settle "
         "it. Ask the sick and the well where they went and what they drank."
       </Comparison>
-      :mistaken(some(misfits)) => <Comparison misfits={misfits}>
-        "You followed the ranking, but the true curves fit better by more than {margin} points."
-      </Comparison>
+      :too_sure(some(misfits)) | :too_broad(some(misfits)) | :mistaken(some(misfits)) => {
+        <Comparison misfits={misfits}>
+          "You followed the ranking, but the true curves fit better by more than {margin} points."
+        </Comparison>
+      }
       else => {}
     }
     <p class="happened">{@village.happened}</p>
@@ -131,7 +133,7 @@ fn listed(gatherings: [Gathering]) -> Text {
 table headline(mark: Mark) -> Str {
   :sound           => "A sound finding"
   :fits_as_well(_) => "The tally can't tell these apart"
-  :too_sure        => "Surer than the tally allows"
-  :too_broad       => "The tally can narrow it down further"
+  :too_sure(_)     => "Surer than the tally allows"
+  :too_broad(_)    => "The tally can narrow it down further"
   :mistaken(_)     => "The tally points elsewhere"
 }
