@@ -1,5 +1,5 @@
 import test_tabs { css, open_tab }
-import ../steps { open_sparse_round, set_incubation_to_one_day }
+import ../steps { open_round, open_sparse_round, set_incubation_to_one_day }
 
 with test_tabs
 
@@ -78,5 +78,28 @@ test "each bar is as long as the share of cases that its gathering could explain
   for index, percent in [91, 32, 5, 5, 0] {
     style = tab.attribute(css(".ranking li:nth-child({index + 1}) .bar i"), "style") else ""
     expect style.contains("width: {percent}%")
+  }
+}
+
+test "a gathering that explains nobody isn't unresolved against others that aren't suspected" {
+  tab = open_tab("/")
+  tab.click("Kiln Hill")
+  tab.type("Incubation from the handbook", "Shigella")
+  tab.click("Add a second wave")
+  expect tab.texts(css(".ranking .name"))
+    == ["Naming feast", "Pottery fair", "Grain market", "Savings club", "Football final"]
+  expect tab.texts(css(".misfit")) == [31, 186, 300, 304, 304].map(points => "misfit {points}")
+  expect tab.texts(css(".similar")) == []
+}
+
+test "two poor fits that each explain some cases still name each other" {
+  tab = open_round(121)
+  tab.type("Incubation from the handbook", "Shigella")
+  for (name, misfit, rival) in [
+    ("Harvest feast", 49, "Fish market"), ("Fish market", 50, "Harvest feast"),
+  ] {
+    row = tab.texts(css(".candidate", showing: "misfit {misfit}"))[0]
+    expect row.starts_with(name) and row.contains("could explain 8 of")
+    expect row.ends_with("Unresolved against {rival}")
   }
 }
