@@ -75,6 +75,25 @@ pub fn rank(tally: Tally, theory: Theory, gatherings: [Gathering]) -> List<Candi
   // Nor is one suspected while another, which explains cases and fits as well, is let off.
   claim lets_off_no_better_fit(result)
 
+  // A suspect names every gathering that fits about as well, even one that explains nobody.
+  claim every one in result {
+    every other in trials {
+      if one.standing is :best | :unresolved and are_rivals(one.trial, other) {
+        one.similar.has(other.gathering)
+      }
+    }
+  }
+
+  // But one that explains nobody is only ever said to be unresolved against a suspect.
+  claim every one in result {
+    every other in result {
+      if one.similar.has(other.trial.gathering)
+          and (one.trial.explained == 0 or other.trial.explained == 0) {
+        one.standing is :best | :unresolved or other.standing is :best | :unresolved
+      }
+    }
+  }
+
   tried = gatherings.map(gathering => try_out(tally, theory, gathering))
   judge(tried, close_fit_limit(tally))
 }
