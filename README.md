@@ -33,7 +33,7 @@ These were decided here, and no epidemiologist has reviewed them. The owner has 
 - **What if someone is reported twice?** They count once, on the earlier day. People are told apart by name.
 - **What is a fit?** The *misfit* is the Poisson deviance over the counted days, allowing for 0.15 unrelated cases a day. A fit is *close* at up to 1.25 points for each counted day.
 - **Which fits are similar?** Those within 6 points, which is a likelihood ratio of about 20 to 1.
-- **Is a gathering that explains nobody still a rival?** Yes. It's never a suspect, but a suspect within 6 points of it is Unresolved, and isn't announced as the best fit. This only comes up when there are few cases.
+- **Is a gathering that explains nobody still a rival?** Yes. It's never a suspect, but a suspect within 6 points of it is Unresolved, and isn't announced as the best fit. This only comes up when there are few cases. But two gatherings don't say that they're unresolved against each other when one explains nobody and neither is a suspect.
 - **How tall is the wave?** The page picks the likeliest size, from a third of the tally to twice the tally.
 - **Which cases are unexplained?** Those beyond two standard deviations above what a day expects, rounded to a whole person.
 - **What is a sound finding?** One that names what the tally supports, given the true incubation and spread. A lucky guess at the true source isn't enough.
@@ -75,7 +75,7 @@ The proofs are about the files in rules/, for any tally and curves. They cover t
 
 **A gathering explains the cases that it should.** It's proved that each is tried as a one-day exposure with your incubation and spread, and is credited with each day's cases up to two standard deviations above what that day expects. No case is unexplained on a day that has no more than were expected. The first wave is proved to be zero before the shortest incubation and after the longest, but the heights of the waves are only tested.
 
-**Candidates with similar fits are unresolved.** It's proved, of the ranking that the page calls for, that every gathering is listed once, in order of misfit, and names just those within 6 points of it, which are its rivals. Each badge is given just when this table says, reading from the top.
+**Candidates with similar fits are unresolved.** It's proved, of the ranking that the page calls for, that every gathering is listed once, in order of misfit. Its rivals are those within 6 points of it. A suspect names them all, and any other gathering names just those that are suspects, or where both explain some cases. Each badge is given just when this table says, reading from the top.
 
 | Badge | When |
 |-|-|

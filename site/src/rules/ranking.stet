@@ -13,7 +13,8 @@ pub data Trial { gathering: Gathering, misfit: Size, explained: Int, too_early: 
 
 pub type Standing = best | unresolved | less_likely | poor | explains_nothing
 
-// `similar` lists the other gatherings that can't be ranked above or below this one.
+// `similar` lists the other gatherings that can't be ranked above or below this one. If either of
+// the two explains nobody, they're only listed when one of them is a suspect.
 pub data Candidate { trial: Trial, standing: Standing, similar: List<Gathering> }
 
 // `tied` is a lone suspect that still has rivals, as when a gathering that explains nobody fits
@@ -60,7 +61,7 @@ pub fn rank(tally: Tally, theory: Theory, gatherings: [Gathering]) -> List<Candi
   claim is_permutation(result.map(it => it.trial), trials)
   claim every i in 1..result.size { result[i - 1].trial.misfit <= result[i].trial.misfit }
 
-  claim every one in result { names_just_its_rivals(one.trial, one.similar, trials) }
+  claim every one in result { names_just_its_rivals(one.trial, one.similar, trials, limit) }
   claim every one in result { deserves(one.trial, one.standing, trials, limit) }
 
   // Nobody's feast is singled out unless it fits closely, and clearly beats every other.
@@ -85,14 +86,7 @@ pub fn rank(tally: Tally, theory: Theory, gatherings: [Gathering]) -> List<Candi
   }
 
   // But one that explains nobody is only ever said to be unresolved against a suspect.
-  claim every one in result {
-    every other in result {
-      if one.similar.has(other.trial.gathering)
-          and (one.trial.explained == 0 or other.trial.explained == 0) {
-        one.standing is :best | :unresolved or other.standing is :best | :unresolved
-      }
-    }
-  }
+  claim casts_no_idle_doubt(result)
 
   tried = gatherings.map(gathering => try_out(tally, theory, gathering))
   judge(tried, close_fit_limit(tally))
@@ -117,13 +111,30 @@ spec fn are_rivals(one: Trial, other: Trial) -> Bool {
   one.gathering != other.gathering and -6 <= one.misfit - other.misfit <= 6
 }
 
-spec fn names_just_its_rivals(trial: Trial, similar: [Gathering], trials: [Trial]) -> Bool {
+spec fn is_suspect(trial: Trial, trials: [Trial], limit: Int) -> Bool {
+  deserves(trial, :best, trials, limit) or deserves(trial, :unresolved, trials, limit)
+}
+
+spec fn name_each_other(one: Trial, other: Trial, trials: [Trial], limit: Int) -> Bool {
+  both_explain = one.explained != 0 and other.explained != 0
+  has_suspect = is_suspect(one, trials, limit) or is_suspect(other, trials, limit)
+  are_rivals(one, other) and (both_explain or has_suspect)
+}
+
+spec fn names_just_its_rivals(
+  trial: Trial,
+  similar: [Gathering],
+  trials: [Trial],
+  limit: Int,
+) -> Bool {
   names_all = every other in trials {
-    if are_rivals(trial, other) { similar.has(other.gathering) }
+    if name_each_other(trial, other, trials, limit) { similar.has(other.gathering) }
   }
 
   names_all and every named in similar {
-    any other in trials { other.gathering == named and are_rivals(trial, other) }
+    any other in trials {
+      other.gathering == named and name_each_other(trial, other, trials, limit)
+    }
   }
 }
 
@@ -134,6 +145,19 @@ spec fn lets_off_no_better_fit(ranking: [Candidate]) -> Bool {
     every other in ranking {
       if one.standing is :best | :unresolved and other.trial.misfit <= one.trial.misfit {
         other.standing is :best | :unresolved | :explains_nothing
+      }
+    }
+  }
+}
+
+spec fn casts_no_idle_doubt(ranking: [Candidate]) -> Bool {
+  opaque
+
+  every one in ranking {
+    every other in ranking {
+      if one.similar.has(other.trial.gathering)
+          and (one.trial.explained == 0 or other.trial.explained == 0) {
+        one.standing is :best | :unresolved or other.standing is :best | :unresolved
       }
     }
   }
@@ -174,20 +198,19 @@ fn try_out(tally: Tally, theory: Theory, gathering: Gathering) -> Trial {
 
 fn judge(trials: [Trial], limit: Size) -> List<Candidate> {
   proved require every one in trials {
-    every other in trials {
-      one.gathering != other.gathering or one.misfit == other.misfit
-    }
+    every other in trials { one.gathering != other.gathering or one == other }
   }
 
   claim is_permutation(result.map(it => it.trial), trials)
-  claim every one in result { names_just_its_rivals(one.trial, one.similar, trials) }
+  claim every one in result { names_just_its_rivals(one.trial, one.similar, trials, limit) }
   claim every one in result { deserves(one.trial, one.standing, trials, limit) }
   claim lets_off_no_better_fit(result)
+  claim casts_no_idle_doubt(result)
 
   trials.sorted_by(trial => trial.misfit).map(trial => Candidate {
     trial,
     standing: standing_of(trial, trials, limit),
-    similar: similar_to(trial, trials),
+    similar: similar_to(trial, trials, limit),
   })
 }
 
@@ -207,10 +230,22 @@ fn standing_of(trial: Trial, trials: [Trial], limit: Size) -> Standing {
   if trials.any(other => are_similar(trial, other)) { :unresolved } else { :best }
 }
 
-fn similar_to(trial: Trial, trials: [Trial]) -> List<Gathering> {
-  claim names_just_its_rivals(trial, result, trials)
+fn similar_to(trial: Trial, trials: [Trial], limit: Size) -> List<Gathering> {
+  claim names_just_its_rivals(trial, result, trials, limit)
 
-  trials.filter(other => are_similar(trial, other)).map(other => other.gathering)
+  trials
+    .filter(other => are_similar(trial, other) and is_worth_saying(trial, other, trials, limit))
+    .map(other => other.gathering)
+}
+
+// To call a gathering that explains nobody unresolved sounds as if it might be the source, so
+// that's only done where it casts doubt on a suspect.
+fn is_worth_saying(one: Trial, other: Trial, trials: [Trial], limit: Size) -> Bool {
+  match (standing_of(one, trials, limit), standing_of(other, trials, limit)) {
+    (:best | :unresolved, _) | (_, :best | :unresolved) => true
+    (:explains_nothing, _) | (_, :explains_nothing) => false
+    else => true
+  }
 }
 
 fn are_similar(one: Trial, other: Trial) -> Bool {

@@ -4,11 +4,11 @@ import ./samples { tally_from }
 
 fn feast(day: Day) -> Gathering { Gathering { name: "Feast", day, occasion: :feast } }
 
-fn judged(misfits: [Size]) -> List<Candidate> {
+fn judged(misfits: [Size], explaining_nobody: [Day] = []) -> List<Candidate> {
   trials = List.filled_by(misfits.size, day => Trial {
     gathering: feast(day),
     misfit: misfits[day],
-    explained: 1,
+    explained: if explaining_nobody.has(day) { 0 } else { 1 },
     too_early: 0,
   })
 
@@ -31,6 +31,13 @@ expect standings([30, 36, 42]) == [:unresolved, :unresolved, :less_likely]
 test "similar fits name each other further down the list too" {
   expect judged([10, 60, 65, 70]).map(it => it.similar.map(other => other.day))
     == [[], [2], [1, 3], [2]]
+}
+
+test "a gathering that explains nobody and a suspect name each other, but no other rival does" {
+  ranking = judged([30, 36, 37, 40, 41], explaining_nobody: [1, 4])
+  expect ranking.map(it => it.standing)
+    == [:unresolved, :explains_nothing, :less_likely, :less_likely, :explains_nothing]
+  expect ranking.map(it => it.similar.map(other => other.day)) == [[1], [0], [3], [2], []]
 }
 
 test "the gathering one incubation before the peak comes first" {
