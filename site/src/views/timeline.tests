@@ -93,6 +93,17 @@ test "a crowded round's gatherings are under their days and clear of each other,
   expect_a_legible_calendar(open_round(round), Place.practice.village(round: round).gatherings)
 }
 
+// This is about the width of a space, at the size that a phone draws the counts.
+const least_gap = 3.0
+
+test "Alder Ford's two counts of 13 don't run together on a phone" {
+  tab = open_tab("/")
+  tab.resize(each(360, 390), 740)
+  expect tab.texts(css(".days b"))[9..11] == ["13", "13"]
+  counts = tab.bounding_boxes(css(".days b"))
+  expect counts[10].x - (counts[9].x + counts[9].width) >= least_gap
+}
+
 test "the dates run from Monday 1 to Sunday 28" {
   dates = open_tab("/").texts(css(".dates span")).map(text => text.replace(" ", ""))
   expect (dates.size, dates[0], dates[4], dates[27]) == (28, "1M", "5F", "28S")
