@@ -104,6 +104,34 @@ test "Alder Ford's two counts of 13 don't run together on a phone" {
   expect counts[10].x - (counts[9].x + counts[9].width) >= least_gap
 }
 
+// Each count leaves half of the gap on either side of its own day, so no two can run together,
+// whatever their heights.
+fn expect_legible_counts(tab: BrowserTab) {
+  for width in [360, 375, 390, 430, 480, 500, 600, 1024, 1280] {
+    tab.resize(width, 800)
+    days = tab.bounding_boxes(css(".days li"))
+    for i, count in tab.bounding_boxes(css(".days b")) {
+      expect (count.x + count.width / 2.0).is_near(days[i].x + days[i].width / 2.0, 0.5)
+      expect count.width + least_gap <= days[i].width
+    }
+  }
+}
+
+test "each village's counts are over their own days and clear of the next, at any width" {
+  set_time_limit(120s)
+  tab = open_tab("/")
+  for place in Place.all {
+    tab.click(place.title)
+    expect_legible_counts(tab)
+  }
+}
+
+// These have 19 beside 10, 10 beside 10, and 11, 10 and 10 in a row.
+test "a steep round's counts are over their own days and clear of the next, at any width" {
+  set_time_limit(120s)
+  expect_legible_counts(open_round(each(2, 57, 2814)))
+}
+
 test "the dates run from Monday 1 to Sunday 28" {
   dates = open_tab("/").texts(css(".dates span")).map(text => text.replace(" ", ""))
   expect (dates.size, dates[0], dates[4], dates[27]) == (28, "1M", "5F", "28S")
