@@ -28,6 +28,12 @@
 
 .days .zero { color: var(--muted-foreground); font-weight: 400 }
 
+/* On a phone, two digits would fill a day and run into the next, so they're narrowed. They're first
+   given a known width, since some fonts' digits are much wider than others'. */
+@container (max-width: 30rem) {
+  .two-digits { font-size-adjust: ch-width 0.55; scale: 0.75 1 }
+}
+
 .days i {
   flex: none;
   margin-inline: 6%;

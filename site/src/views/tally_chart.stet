@@ -54,7 +54,7 @@ view Stack(fitted: DayFit, block_height: F64, ...li) {
   >
     match fitted.count {
       :missing => <b>"?"</b>
-      :counted(cases) => <b class.zero={cases == 0}>"{cases}"</b>
+      :counted(cases) => <b class.zero={cases == 0} class.two-digits={cases >= 10}>"{cases}"</b>
     }
     for _ in 0..fitted.unexplained() { <i class="unexplained" style.height="{block_height}%"></i> }
     for _ in 0..fitted.explained() { <i class="explained" style.height="{block_height}%"></i> }

@@ -107,7 +107,7 @@ test "Alder Ford's two counts of 13 don't run together on a phone" {
 // Each count leaves half of the gap on either side of its own day, so no two can run together,
 // whatever their heights.
 fn expect_legible_counts(tab: BrowserTab) {
-  for width in [360, 375, 390, 430, 480, 500, 600, 1024, 1280] {
+  for width in [360, 375, 390, 430, 480, 500, 530, 600, 1024, 1280] {
     tab.resize(width, 800)
     days = tab.bounding_boxes(css(".days li"))
     for i, count in tab.bounding_boxes(css(".days b")) {
