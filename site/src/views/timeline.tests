@@ -132,6 +132,16 @@ test "a steep round's counts are over their own days and clear of the next, at a
   expect_legible_counts(open_round(each(2, 57, 2814)))
 }
 
+test "all of the arrow's label shows on a phone, with the exposure at the calendar's right end" {
+  tab = open_tab("/")
+  tab.resize(each(360, 390), 740)
+  tab.press_in("Exposure: whole curve", "end")
+  expect tab.is_visible("People caught it from 25 to 28 March.")
+  (panel, label) =
+    (tab.bounding_boxes(css(".panel"))[0], tab.bounding_box(css(".arrow span", text: "+5 days")))
+  expect label.x + label.width <= panel.x + panel.width
+}
+
 test "the dates run from Monday 1 to Sunday 28" {
   dates = open_tab("/").texts(css(".dates span")).map(text => text.replace(" ", ""))
   expect (dates.size, dates[0], dates[4], dates[27]) == (28, "1M", "5F", "28S")
