@@ -142,6 +142,28 @@ test "all of the arrow's label shows on a phone, with the exposure at the calend
   expect label.x + label.width <= panel.x + panel.width
 }
 
+test "the arrow's label is inside the calendar and clear of the peak's dot, wherever that is" {
+  set_time_limit(120s)
+  tab = open_tab("/")
+  tab.resize(each(360, 600, 1280), 800)
+  set_incubation_to_one_day(tab)
+  tab.press_in("Exposure: start", "end")
+  lane = tab.bounding_box(css(".exposure-row"))
+  var incubation = 1
+  for days in [1, 5, 14] {
+    for _ in incubation..days { tab.press_in("Incubation: whole curve", "right") }
+    incubation = days
+    tab.press_in("Exposure: whole curve", "home")
+    for day in 0..day_count {
+      label = tab.bounding_box(css(".arrow span", text: "+{days.with_noun("day", "days")}"))
+      dot = lane.x + lane.width * percent_across(day) / 100.0
+      expect lane.x <= label.x and label.x + label.width <= lane.x + lane.width + 0.5
+      expect label.x >= dot + 8.0 or label.x + label.width <= dot - 8.0
+      tab.press("right")
+    }
+  }
+}
+
 test "the dates run from Monday 1 to Sunday 28" {
   dates = open_tab("/").texts(css(".dates span")).map(text => text.replace(" ", ""))
   expect (dates.size, dates[0], dates[4], dates[27]) == (28, "1M", "5F", "28S")
