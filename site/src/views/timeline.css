@@ -49,6 +49,7 @@ section { container-type: inline-size; overflow-x: clip }
 .arrow, .invitation { position: absolute; pointer-events: none; user-select: none }
 
 .arrow {
+  container: arrow / inline-size;
   top: 1px;
   height: 14px;
   margin-left: 9px;
@@ -67,12 +68,19 @@ section { container-type: inline-size; overflow-x: clip }
   border-bottom: 7px solid;
 }
 
+/* The label ends where the arrow does, or runs on past an arrow that's too short for it. */
 .arrow span {
   position: absolute;
   top: 100%;
-  left: max(0.2rem, 100% - 2.6rem);
+  left: 0.2rem;
   font-size: 0.72rem;
   white-space: nowrap;
+  translate: max(0px, 100cqw - 0.2rem - 100%);
+}
+
+/* Near the calendar's end there's no room to run on, so it goes on the other side of the peak. */
+@container arrow (max-width: 3.5rem) {
+  .near-end span { left: -21px; translate: -100% }
 }
 
 .invitation {

@@ -68,6 +68,7 @@ view Score() {
 view DelayArrow(from: Day, days: Int) {
   <div
     class="arrow"
+    class.near-end={from >= day_count - 5}
     style.left="{percent_across(from)}%"
     style.right="{max(100.0 - percent_across(from + days), 0.0)}%"
   >
