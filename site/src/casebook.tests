@@ -86,6 +86,23 @@ test "a saved incubation that breaks the rules is set aside" {
   expect tab.is_visible(untouched)
 }
 
+const unreadable = "Your saved work couldn't be read, so the villages start afresh."
+
+test "the page says that it couldn't read work that was cut off, until new work is saved" {
+  tab = open_tab("/")
+  expect not tab.is_visible(unreadable)
+  tab.click("Wedding, Sun 7 March")
+  text = tab.stored(:local, "casebook") else ""
+  tab.store(:local, "casebook", text.first_bytes(text.size / 2))
+  tab.reload()
+  expect tab.is_visible(unreadable) and tab.is_visible(untouched)
+
+  tab.press_in("Exposure: whole curve", "left")
+  tab.reload()
+  expect tab.is_visible("People caught it from 14 to 17 March.")
+  expect not tab.is_visible(unreadable)
+}
+
 test "the curves still move when nothing can be saved" {
   tab = open_blank_tab()
   tab.set_storage_full(true)
