@@ -1,5 +1,5 @@
 import json
-import test_tabs { BrowserTab, css, open_blank_tab, open_tab, wait }
+import test_tabs { BrowserTab, css, open_blank_tab, open_tab, role, wait }
 import ./rules/theory { Theory }
 import ./steps { curve_of }
 
@@ -101,6 +101,51 @@ test "the page says that it couldn't read work that was cut off, until new work 
   tab.reload()
   expect tab.is_visible("People caught it from 14 to 17 March.")
   expect not tab.is_visible(unreadable)
+}
+
+test "however saved work is damaged, the page says so and keeps the text" {
+  set_time_limit(120s)
+  tab = open_round_one()
+  name_the_wedding(tab)
+  text = tab.stored(:local, "casebook") else ""
+  cut_off = [0, 1, text.size / 3, text.size - 1].map(size => Text(text.first_bytes(size)))
+  altered = [
+    text.replace(`"practice"`, `"atlantis"`),
+    text.replace(`"incubation":{"first":2`, `"incubation":{"first":0`),
+    text.replace(`"named":[7]`, `"named":[28]`),
+    text.replace(`"round":1`, `"round":"one"`),
+    text + text,
+    "null",
+    "[]",
+  ]
+
+  for damaged in cut_off + altered {
+    tab.store(:local, "casebook", damaged)
+    tab.reload()
+    expect tab.texts(role(:alert)).has(unreadable)
+
+    // Neither waiting nor looking around saves any work.
+    wait(1m)
+    tab.click("Alder Ford")
+    expect tab.is_visible(unreadable) and tab.stored(:local, "casebook") == damaged
+
+    tab.click("Wedding, Sun 7 March")
+    expect not tab.is_visible(unreadable) and tab.stored(:local, "casebook.unread") == damaged
+    tab.reload()
+    expect not tab.is_visible(unreadable) and tab.is_visible(at_the_wedding)
+  }
+}
+
+test "the notice of damaged work goes when another tab saves, and isn't for the open village" {
+  (one, other) = (open_tab("/"), open_tab("/"))
+  one.store(:local, "casebook", "damaged")
+  one.reload()
+  expect one.is_visible(unreadable)
+  other.click("Wedding, Sun 7 March")
+  expect not one.is_visible(unreadable)
+  one.store(:session, "village", "damaged")
+  one.reload()
+  expect not one.is_visible(unreadable) and one.is_visible(at_the_wedding)
 }
 
 test "the curves still move when nothing can be saved" {
