@@ -23,7 +23,6 @@ Each says what the page does today, and what it could do instead.
 3. **Should a tuned spread earn the tick?** It can, for a finding that would otherwise point elsewhere, in at least 20 of the first 150 rounds, but in none of the five villages. The rule could ask for a believable spread.
 4. **Should Practice skip rounds that teach little?** Of the first 1,000, five have fewer than 12 cases, 37 open on a close fit, and in five the true curves aren't a close fit. With so few cases, a gathering that explains 1 of 7 can be the Best fit, as in round 847. Making such rounds again would change them for anyone who has saved work there.
 5. **Should Show the true curves, and Next village in Practice, have an Undo?** The first replaces the trainee's curves for good, and the second the whole round.
-6. **Should the page say when it can't read its saved work?** It opens with every village blank, and keeps the damaged text under the key `casebook.unread`.
 
 ## What the brief left open
 
@@ -62,6 +61,10 @@ Tabs share their work, but one that the browser has frozen can miss what another
 - Each Start over has its own Undo, which brings back what it cleared. It keeps a finding that has been given since, and curves that another tab has set since.
 
 A browser has no lock on its storage, so if two tabs save within a few milliseconds, one step can be lost.
+
+## Damaged work
+
+If the saved work can't be read, the page says so as it opens, and the villages start afresh. The notice stays until new work is saved, and that save copies the damaged text to the key `casebook.unread`, or if that's taken, to `casebook.unread.2` and so on.
 
 ## The rules, and what's proved
 

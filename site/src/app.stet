@@ -17,6 +17,11 @@ claim never uses Storage.set except [casebook.save, casebook.open]
 view Page() {
   <main>
     <Masthead/>
+    if casebook.is_unreadable {
+      <p class="alert warning" role="alert">
+        "Your saved work couldn't be read, so the villages start afresh."
+      </p>
+    }
     <tabs.Panel id="villages" class="desk">
       <Briefing/>
       <div class="curves" key={casebook.place}>

@@ -18,6 +18,7 @@ live opened = storage.slot("village", Place.alder_ford, area: :session)
 // What the curves of a village that was cleared here would be, if no other tab had set them since.
 var own_curves = Map<Place, Theory>()
 
+pub live is_unreadable = @saved.is_unreadable
 pub live place = @opened.value
 live work = @saved.value.work_on(@place)
 

@@ -119,7 +119,7 @@ test "however saved work is damaged, the page says so and keeps the text" {
     "[]",
   ]
 
-  for damaged in cut_off + altered {
+  for i, damaged in cut_off + altered {
     tab.store(:local, "casebook", damaged)
     tab.reload()
     expect tab.texts(role(:alert)).has(unreadable)
@@ -130,7 +130,8 @@ test "however saved work is damaged, the page says so and keeps the text" {
     expect tab.is_visible(unreadable) and tab.stored(:local, "casebook") == damaged
 
     tab.click("Wedding, Sun 7 March")
-    expect not tab.is_visible(unreadable) and tab.stored(:local, "casebook.unread") == damaged
+    kept_under = if i == 0 { "casebook.unread" } else { "casebook.unread.{i + 1}" }
+    expect not tab.is_visible(unreadable) and tab.stored(:local, kept_under) == damaged
     tab.reload()
     expect not tab.is_visible(unreadable) and tab.is_visible(at_the_wedding)
   }

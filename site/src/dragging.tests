@@ -90,3 +90,18 @@ test "a click above a number on the incubation's scale brings the peak to that n
   tab.pointer_up()
   expect curve_of(tab, "Incubation") == "7 days, 9 days, 11 days"
 }
+
+test "a drag goes on when its first move takes away the notice of damaged work" {
+  tab = open_tab("/")
+  tab.store(:local, "casebook", "damaged")
+  tab.reload()
+  expect tab.count(css(".alert")) == 1
+  top = tab.bounding_box(lane).y
+  hold_and_move(tab, 17.0, 15.0, body_y)
+  expect tab.count(css(".alert")) == 0
+
+  // The lane has moved up, and the pointer hasn't.
+  tab.point_at(lane, x_of(tab, 6.0), body_y + top - tab.bounding_box(lane).y)
+  tab.pointer_up()
+  expect curve_of(tab, "Exposure") == "Thu 4 March, Fri 5 March, Sun 7 March"
+}
