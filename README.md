@@ -9,6 +9,8 @@ A page on which village health volunteers can practice reading an outbreak. It g
 
 Five villages teach one thing each, and Practice makes up as many more as you like. Below the curves are a map of every other timing that would fit, and the notebook behind the tally. Your work stays in your browser. This is for teaching, and not for diagnosis.
 
+A class shares practice rounds by number, so none is skipped or made again for teaching little. Of the first 1,000, five have fewer than 12 cases, 37 open on a close fit, and in five the true curves aren't a close fit.
+
 It's written in Stet, whose pages are experimental. It has only been tried in Chromium.
 
     stet run --watch    # serves the page
@@ -16,17 +18,9 @@ It's written in Stet, whose pages are experimental. It has only been tried in Ch
     stet prove          # proves the claims
     stet release        # writes the site to site/dist
 
-## Questions for the owner
-
-Each says what the page does today, and what it could do instead.
-
-3. **Should a tuned spread earn the tick?** It can, for a finding that would otherwise point elsewhere, in at least 20 of the first 150 rounds, but in none of the five villages. The rule could ask for a believable spread.
-4. **Should Practice skip rounds that teach little?** Of the first 1,000, five have fewer than 12 cases, 37 open on a close fit, and in five the true curves aren't a close fit. With so few cases, a gathering that explains 1 of 7 can be the Best fit, as in round 847. Making such rounds again would change them for anyone who has saved work there.
-5. **Should Show the true curves, and Next village in Practice, have an Undo?** The first replaces the trainee's curves for good, and the second the whole round.
-
 ## What the brief left open
 
-These were decided here, and no epidemiologist has reviewed them. The owner has confirmed the first answer and the thresholds.
+These were decided here, and no epidemiologist has reviewed them. The owner has confirmed the first answer, the one on rivals, and the thresholds.
 
 - **Can a gathering explain illness on its own day?** No. A tally has no hours, so the illness may have come first. Delays run from 1 to 14 days.
 - **What if someone is reported twice?** They count once, on the earlier day. People are told apart by name.
@@ -49,16 +43,17 @@ That debrief gives both misfits and what really happened, and says to ask the si
 
 A finding keeps its mark and its misfits until you give another, start over or go on to the next practice round, whatever happens to the curves. So backing out of Change my finding leaves it as it was. The mark is worked out from the misfits that were saved, so a finding that was saved without any isn't lifted until it's given again.
 
-**The rule's limit.** It's a simple rule, and can't settle every tally. It compares two misfits, and doesn't ask whether the household spread is believable, so a spread that's tuned until an innocent gathering fits can earn the tick. And a finding that fits just as well with any other incubation, even one that's a day off, gets no tick unless it's sound.
+**The rule's limit.** It's a simple rule, and can't settle every tally. It compares two misfits, and doesn't ask whether the household spread is believable, so a spread that's tuned until an innocent gathering fits can earn the tick. The owner has accepted that. And a finding that fits just as well with any other incubation, even one that's a day off, gets no tick unless it's sound.
 
 ## Several tabs, and Undo
 
 Tabs share their work, but one that the browser has frozen can miss what another saves. So each step is taken on the newest saved work:
 
 - A control saves only what it sets, and leaves the other curves and the finding alone. A square of the map sets the exposure and the incubation, and Show the true curves sets them all.
-- Giving or changing a finding leaves the saved curves alone. A finding is weighed by the curves on its own screen, and replaces any earlier one.
+- Giving or changing a finding leaves the saved curves alone. A finding is weighed by the curves on its own screen, even in a frozen tab, and replaces any earlier one.
 - A step for a practice round that's over changes nothing. The tab catches up, and says so.
 - Each Start over has its own Undo, which brings back what it cleared. It keeps a finding that has been given since, and curves that another tab has set since.
+- Show the true curves and Next village have no Undo. The first replaces your curves for good, and in Practice the second replaces the whole round.
 
 A browser has no lock on its storage, so if two tabs save within a few milliseconds, one step can be lost.
 
@@ -100,9 +95,9 @@ It's also proved that a dragged curve stays within its lane, and that the part t
 
 ## What's only tested
 
-The waves, their size and the misfit are compared with slow models and with sums done by hand. Other tests check that each village's notebook becomes the right tally and supports its lesson, and that the map of timings has its best squares in the right places. A practice village is checked at run time as it's made, and is made again if its tally points away from the truth.
+The waves, their size and the misfit are compared with slow models and with sums done by hand. Other tests check that each village's notebook becomes the right tally and supports its lesson, and that the map of timings has its best squares in the right places. A practice village is checked at run time as it's made, and a draft whose tally points away from the truth is drawn again. That comes out the same for everyone.
 
-Nothing that the page draws is proved. Page tests read back its figures, lists and drawings, and try dragging, interrupted touches, the keys, half-filled forms, two tabs, a tab that slept through another's saves, damaged or full storage, a phone's screen, and a crowded calendar at six widths.
+Nothing that the page draws is proved. Page tests read back its figures, lists and drawings, and try dragging, interrupted touches, the keys, half-filled forms, two tabs, a tab that slept through another's saves, damaged or full storage, a phone's screen, a crowded calendar at six widths, the counts from 360 pixels up, and the arrow's label on every day.
 
 ## The code
 
