@@ -59,7 +59,7 @@ A browser has no lock on its storage, so if two tabs save within a few milliseco
 
 ## Damaged work
 
-If the saved work can't be read, the page says so as it opens, and the villages start afresh. The notice stays until new work is saved, and that save copies the damaged text to the key `casebook.unread`, or if that's taken, to `casebook.unread.2` and so on.
+If the saved work can't be read, the page says so as it opens, and the villages start afresh. The notice stays until new work is saved, and that save copies the damaged text to the key `casebook.unread`, or if that's taken, to `casebook.unread.2` and so on. Damage that leaves the text readable gets no notice: a field whose name is garbled reads as one that was never saved.
 
 ## The rules, and what's proved
 
