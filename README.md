@@ -5,9 +5,10 @@ A page on which village health volunteers can practice reading an outbreak. It g
 1. Pick a village, and read what the clinic suspects.
 2. Drag the **exposure** and **incubation** curves until the expected wave covers the cases. Switch on **household spread** if there's a second wave. The arrow keys work too, and Escape cancels a drag.
 3. Watch the ranking, and the red blocks that are still unexplained. For a day's figures, point at it, or Tab to the chart and use the arrow keys.
-4. **Give your finding,** and hear what really happened.
+4. **Ask** up to 30 people, sick and well, where they went and what they drank.
+5. **Give your finding,** and hear what really happened.
 
-Five villages teach one thing each, and Practice makes up as many more as you like. Below the curves are a map of every other timing that would fit, and the notebook behind the tally. Your work stays in your browser. This is for teaching, and not for diagnosis.
+Five villages teach one thing each, and Practice makes up as many more as you like. Below the curves are a map of every other timing that would fit, and the notebook behind the tally. If your incubation's shape can't be slid to the clinic's row of the map, the map says why and what to do. Where the ranking is below the curves, as on a phone, its sentence is repeated above the chart. Your work stays in your browser. This is for teaching, and not for diagnosis.
 
 A class shares practice rounds by number, so none is skipped or made again for teaching little. Of the first 1,000, five have fewer than 12 cases, 37 open on a close fit, and in five the true curves aren't a close fit.
 
@@ -31,9 +32,27 @@ These were decided here, and no epidemiologist has reviewed them. The owner has 
 - **Which cases are unexplained?** Those beyond two standard deviations above what a day expects, rounded to a whole person.
 - **What is a sound finding?** One that names what the tally supports, given the true incubation and spread. A lucky guess at the true source isn't enough.
 
+## Interviews
+
+Each village and practice round allows 30. Ask anyone in the notebook, or the next well neighbor, whose name isn't in it. Nobody is asked twice, and reading someone's answers again is free.
+
+**The answers** are made up, and are the same for everyone, in any order of asking. Each person says yes, no or "can't remember" to each gathering and to the shared water. Whoever caught it from the true source never says no to it, and a source that lasts is the shared water. Otherwise about one in three went or drank, housemates included. About one answer in ten is "can't remember". In the five villages, the notebook's first 15 people and the first 15 well neighbors point to the true source.
+
+**The comparison** has a row for each gathering, by date, and then the water. Curves play no part in it. Anyone whose illness began on or before a gathering's day is only "already ill" in that row. A row's points use just yes and no. With fewer than 5 of those from the sick, or from the well, it has "Too few answers" and 0 points. It also has 0 unless the sick's share of yes is higher. Otherwise it has the G statistic of the four counts, uncorrected and rounded.
+
+| Above the rows | When |
+|-|-|
+| Nothing stands out yet | No row has more than 6 points. |
+| The interviews point to … | One has, and it leads every other by more than 6. |
+| Unresolved | Any other time. It names the top row, and all within 6 of it. |
+
+**A finding that isn't sound** is told **"The interviews settle it"**, and gets its tick, if it names just the gathering that the interviews on its screen point to, and the tally supports that one among others. Its debrief gives that row's yes and no counts as they were, and no misfits. Later interviews change no mark.
+
+**The rule's limit.** Chance can point to an innocent gathering. If the tally supports that one too, naming it earns the tick.
+
 ## When the tally can't tell
 
-A wrong story can fit a tally as well as the true one. So a finding that isn't sound is told **"The tally can't tell these apart"**, and gets its tick, if all of these hold as it's given:
+A wrong story can fit a tally as well as the true one. So a finding that isn't sound, and that the interviews don't settle, is told **"The tally can't tell these apart"**, and gets its tick, if all of these hold as it's given:
 
 - It names just the gatherings that the ranking shows as Best fit or Unresolved, or is "None of them" when there are none.
 - The incubation curve is exactly that of the clinic's illness.
@@ -50,9 +69,11 @@ A finding keeps its mark and its misfits until you give another, start over or g
 Tabs share their work, but one that the browser has frozen can miss what another saves. So each step is taken on the newest saved work:
 
 - A control saves only what it sets, and leaves the other curves and the finding alone. A square of the map sets the exposure and the incubation, and Show the true curves sets them all.
-- Giving or changing a finding leaves the saved curves alone. A finding is weighed by the curves on its own screen, even in a frozen tab, and replaces any earlier one.
+- Giving or changing a finding leaves the saved curves alone. A finding is weighed by the curves and the interviews on its own screen, even in a frozen tab, and replaces any earlier one.
+- An interview is added to the newest ones, so "the next well neighbor" is the next that no tab has asked. If that person has been asked already, or no interviews are left, the tab catches up and says so. Work that was saved before there were interviews opens with nobody asked.
 - A step for a practice round that's over changes nothing. The tab catches up, and says so.
 - Each Start over has its own Undo, which brings back what it cleared. It keeps a finding that has been given since, and curves that another tab has set since.
+- Start over and the next practice round clear the interviews. Undo brings them back, unless someone has been asked since. Then the newer ones stay, and it says so. If those have been cleared too, there are none to keep, so the older ones come back.
 - Show the true curves and Next village have no Undo. The first replaces your curves for good, and in Practice the second replaces the whole round.
 
 A browser has no lock on its storage, so if two tabs save within a few milliseconds, one step can be lost.
