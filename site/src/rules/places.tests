@@ -1,4 +1,6 @@
+import crc
 import ./fit { Fit, close_fit_limit }
+import ./ranking { rank }
 import ./tally { Tally }
 
 fn suspects(village: Village) -> List<Text> { village.fair_suspects().map(it => it.name) }
@@ -35,4 +37,24 @@ test "the true theory is a close fit in at least 95 outbreaks of 100" {
   }
 
   expect close >= 95
+}
+
+// Sums up each village's notebook, and its misfit and ranking under the true curves.
+fn checksum(villages: [Village]) -> u32 {
+  var text = ""
+  for village in villages {
+    for report in village.reports { text.add("{report.person} {report.day}, ") }
+    text.add("{Fit(village.tally(), village.truth).misfit}: ")
+    for one in rank(village.tally(), village.truth, village.gatherings) {
+      text.add("{one.trial.gathering.name} {one.trial.misfit} {one.standing.name}, ")
+    }
+  }
+
+  crc.crc32(0, text)
+}
+
+// A class shares these, and saved work refers to them.
+test "the villages and the practice rounds stay as they were before there were interviews" {
+  expect checksum(Place.all[..5].map(place => place.village())) == 92869141
+  expect checksum(List.filled_by(200, i => practice_village(i + 1))) == 1524622411
 }
