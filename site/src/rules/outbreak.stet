@@ -18,7 +18,7 @@ const family_names = names("""
   Novak Okoro Osei Quispe Rai Ramos Reyes Santos Sesay Silva Tembo Toure Tran Vega Waweru Zulu
   """)
 
-data Patient { family: Text, onset: Int }
+data Patient { family: Text, onset: Int, is_from_source: Bool = false }
 
 fn names(text: Str) -> List<Text> { text.words().list().map(word => Text(word)) }
 
@@ -33,7 +33,7 @@ pub fn write_notebook(
   for patient in fall_ill(truth, size, edit rng) {
     day = visited_day(patient.onset, skipped) else continue
     person = unused_name(patient.family, reports, edit rng) else continue
-    reports.push(Report { person, day })
+    reports.push(Report { person, day, is_from_source: patient.is_from_source })
   }
 
   // A few people are still ill on the next round, and get written down again.
@@ -44,12 +44,22 @@ pub fn write_notebook(
   reports.sorted_by(report => (report.day, report.person))
 }
 
+// Everyone else in the village, in the order in which the volunteer comes to them.
+pub fn well_neighbors(reports: [Report], seed: Int) -> List<Text> {
+  claim every report in reports { not result.has(report.person) }
+
+  var rng = random.new(seed)
+  var everyone = family_names.flat_map(family => given_names.map(given => "{given} {family}"))
+  rng.shuffle(edit everyone)
+  everyone.filter(name => not reports.any(report => report.person == name))
+}
+
 fn fall_ill(truth: Theory, size: Size, edit rng: Rng) -> List<Patient> {
   var patients = List<Patient>()
   for _ in 0..size {
     family = any_family(edit rng)
     onset = draw_day(truth.exposure, edit rng) + draw_day(truth.incubation, edit rng)
-    patients.push(Patient { family, onset })
+    patients.push(Patient { family, onset, is_from_source: true })
     if not truth.has_spread { continue }
 
     // Rounding up or down at random gives the right number of housemates on average.

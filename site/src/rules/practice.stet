@@ -46,6 +46,7 @@ fn invent(round: Int, edit rng: Rng) -> Village {
       + "have been one gathering, or spread at home too, or not a gathering at all.",
     reports: write_notebook(truth, rng.between(16, 34), seed: rng.below(1 << 30), skipped: skipped),
     happened: what_happened(source, truth.has_spread),
+    interview_seed: round,
     illness,
     gatherings,
     skipped,

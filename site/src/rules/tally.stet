@@ -2,7 +2,8 @@
 import ./calendar { Day, day_count }
 
 // A note that someone fell ill on a day. The same person may be reported more than once.
-pub data Report { person: Text, day: Day }
+// `is_from_source` is kept from the volunteer, and is false for a housemate or an unrelated case.
+pub data Report { person: Text, day: Day, is_from_source: Bool = false }
 
 // A missing day is one that nobody knows about, which isn't the same as `:counted(0)`.
 pub type Count = missing | counted(Size)

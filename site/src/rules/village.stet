@@ -15,7 +15,8 @@ pub table Illness | label: Str        | incubation: Delay {
   cryptosporidium | "Cryptosporidium" | Curve(2, 7, 10)
 }
 
-// `happened` is what really happened, and what there is to learn from it.
+// `happened` is what really happened, and what there is to learn from it. `interview_seed`
+// decides who the well neighbors are, and what everyone answers.
 pub data Village {
   story: Text,
   illness: Illness,
@@ -24,6 +25,7 @@ pub data Village {
   reports: List<Report>,
   truth: Theory,
   happened: Text,
+  interview_seed: Int,
 }
 
 pub fn Village.tally(self) -> Tally { Tally(@reports, @skipped) }
