@@ -25,7 +25,9 @@ live work = @saved.value.work_on(@place)
 pub live round = @work.round
 pub live guess = @work.guess
 pub live named = @work.named
-pub live is_untouched = @work == Work { round: @work.round }
+pub live asked = @work.asked
+pub live is_before_first_drag = @guess == first_guess and @named is none
+pub live is_untouched = @is_before_first_drag and @asked.people.is_empty()
 pub live village = @place.village(round: @round)
 pub live tally = @village.tally()
 pub live fitted = Fit(@tally, @guess)

@@ -1,5 +1,6 @@
 // The volunteer's work on each village, as it's saved.
 import json { Json }
+import ./asked { Asked, Whom }
 import ./calendar { Day, march }
 import ./curve { Curve }
 import ./finding { Mark, Misfits }
@@ -16,11 +17,15 @@ pub const first_guess = Theory {
 
 // `named` has the days of the gatherings in the volunteer's finding, once they've given one.
 // `misfits` is noted at that moment, so that moving the curves afterward can't change the mark.
+// `ever_asked` counts the round's interviews, even cleared ones, so that Undo can tell which are
+// newer.
 pub data Work {
   guess: Theory = first_guess,
   named: List<Day>? = none,
   misfits: Misfits? = none,
   round: Int = 1,
+  asked: Asked = Asked(),
+  ever_asked: Int = 0,
 }
 
 Work is Json
@@ -30,6 +35,7 @@ Work is Json
 // replace.
 pub type Step =
   | move_curves(Change)
+  | ask(Whom)
   | give_finding(named: List<Day>, seen: Theory)
   | start_over
   | undo_start_over(cleared: Work, replaceable: Theory)
@@ -68,8 +74,8 @@ pub fn Casebook.apply(edit self, place: Place, round: Int, step: Step) -> Work? 
     other == place or @work_on(other) == (old self).work_on(other)
   }
 
-  // No village's mark, or the misfits in it, is changed by moving a curve.
-  claim if step is :move_curves(_) {
+  // No village's mark, or the misfits in it, is changed by moving a curve or by an interview.
+  claim if step is :move_curves(_) | :ask(_) {
     every at: Place { @mark_for(at) == (old self).mark_for(at) }
   }
 
@@ -79,9 +85,17 @@ pub fn Casebook.apply(edit self, place: Place, round: Int, step: Step) -> Work? 
   before
 }
 
+// Whether this has interviews that were held after `cleared` was.
+pub fn Work.has_newer_interviews(self, cleared: Work) -> Bool {
+  claim result == (@asked.people.size > 0 and @ever_asked != cleared.ever_asked)
+
+  not @asked.people.is_empty() and @ever_asked != cleared.ever_asked
+}
+
 fn Work.after(self, step: Step, place: Place) -> Work {
   claim match step {
     :move_curves(change) => result.guess == @guess.after(change) and has_same_finding(result, self)
+    :ask(_) => result.guess == @guess and has_same_finding(result, self)
     :give_finding(named, seen) => result.guess == @guess
       and result.named == named
       and result.misfits == finding.weigh(named, seen, place.village(round: @round))
@@ -92,6 +106,23 @@ fn Work.after(self, step: Step, place: Place) -> Work {
     ) and result.guess == if @guess == replaceable { cleared.guess } else { @guess }
   }
 
+  claim result.asked == match step {
+    :ask(whom) => @asked.after(whom, place.village(round: @round))
+    :start_over | :next_round => Asked()
+    :undo_start_over(cleared, _) => if @has_newer_interviews(cleared) or cleared.asked == Asked() {
+      @asked
+    } else {
+      cleared.asked
+    }
+    else => @asked
+  }
+
+  claim result.ever_asked == match step {
+    :ask(_) => @ever_asked + result.asked.people.size - @asked.people.size
+    :next_round => 0
+    else => @ever_asked
+  }
+
   // A finding is only lost to a new one, a fresh start or a new round, and a round is never gone
   // back on. These cover any step that's added later.
   spec is_replaced = step is :give_finding(_, _) | :start_over | :next_round
@@ -100,15 +131,22 @@ fn Work.after(self, step: Step, place: Place) -> Work {
 
   match step {
     :move_curves(change) => Work { ..self, guess: @guess.after(change) }
+    :ask(whom) => {
+      asked = @asked.after(whom, place.village(round: @round))
+      if asked == @asked { self } else { Work { ..self, asked, ever_asked: @ever_asked + 1 } }
+    }
     :give_finding(named, seen) => Work {
       ..self,
       named,
       misfits: finding.weigh(named, seen, place.village(round: @round)),
     }
-    :start_over => Work { round: @round }
+    :start_over => Work { round: @round, ever_asked: @ever_asked }
     :undo_start_over(cleared, replaceable) => {
       guess = if @guess == replaceable { cleared.guess } else { @guess }
-      if @named is none { Work { ..cleared, guess, round: @round } } else { Work { ..self, guess } }
+      keeps_asked = @has_newer_interviews(cleared) or cleared.asked.people.is_empty()
+      asked = if keeps_asked { @asked } else { cleared.asked }
+      with_finding = if @named is none { cleared } else { self }
+      Work { ..with_finding, guess, asked, ever_asked: @ever_asked, round: @round }
     }
     :next_round => Work { round: @round + 1 }
   }

@@ -5,3 +5,41 @@ test "any work reads back from storage as it was saved" (steps: Steps) {
   for (place, step) in steps { _ = book.apply(place, book.work_on(place).round, step) }
   expect json.decode<Casebook>(json.encode(book)) == book
 }
+
+fn take_step(edit book: Casebook, step: Step) -> Work {
+  book.apply(:practice, book.work_on(:practice).round, step) else panic("it's this round")
+}
+
+fn ask_neighbors(edit book: Casebook, count: Int) {
+  for _ in 0..count { _ = take_step(edit book, :ask(:next_neighbor)) }
+}
+
+fn count_asked(book: Casebook) -> Int { book.work_on(:practice).asked.people.size }
+
+test "starting over and the next round clear the interviews" {
+  var book = Casebook()
+  ask_neighbors(edit book, 3)
+  expect count_asked(book) == 3 and json.decode<Casebook>(json.encode(book)) == book
+  _ = take_step(edit book, each(Step.start_over, Step.next_round))
+  expect count_asked(book) == 0
+}
+
+test "two fresh starts that are undone in either order leave the newest interviews" {
+  (between, is_oldest_first) = (each(0, 1, 3), each(false, true))
+  var book = Casebook()
+  ask_neighbors(edit book, 2)
+  older = take_step(edit book, :start_over)
+  ask_neighbors(edit book, between)
+  newer = take_step(edit book, :start_over)
+  for cleared in if is_oldest_first { [older, newer] } else { [newer, older] } {
+    _ = take_step(edit book, :undo_start_over(cleared, first_guess))
+  }
+
+  expect count_asked(book) == if between == 0 { 2 } else { between }
+}
+
+test "work that was saved before there were interviews has nobody asked" {
+  book = json.decode<Casebook>(`{"work":[["two_bridges",{"named":[6],"round":1}]]}`)
+  expect book.work_on(:two_bridges).asked.left() == 30
+  expect book.mark_for(:two_bridges) == Mark.too_sure(none)
+}

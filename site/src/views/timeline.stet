@@ -34,7 +34,7 @@ pub view Timeline() {
         on.change={casebook.set_curve(:exposure, value)}
       />
       <DelayArrow from={@exposure.peak} days={casebook.guess.incubation.peak}/>
-      if casebook.is_untouched {
+      if casebook.is_before_first_drag {
         <p class="invitation">"← Drag until the wave covers the cases"</p>
       }
     </div>
