@@ -1,4 +1,4 @@
-// The villages of the course. Each has one thing to teach, and a seed that shows it clearly.
+// The villages of the course. Each has one thing to teach, and seeds that show it clearly.
 import json { Json }
 import ./calendar { Gathering, Occasion, march }
 import ./curve { Curve }
@@ -49,7 +49,7 @@ fn alder_ford() -> Village {
       on(20, :feast, "Harvest feast"),
     ],
     reports: write_notebook(truth, 34, seed: 2),
-    interview_seed: 1,
+    interview_seed: 3,
     truth,
     happened: "The chicken at the wedding was undercooked. Illness peaks one incubation after "
       + "the exposure, so the gathering nearest the peak is often innocent.",
@@ -78,7 +78,7 @@ fn kiln_hill() -> Village {
       on(24, :market, "Grain market"),
     ],
     reports: write_notebook(truth, 26, seed: 5),
-    interview_seed: 1,
+    interview_seed: 2,
     truth,
     happened: "A cook at the naming feast was ill, and the guests took it home to their "
       + "families. A second, flatter wave doesn't need a second source.",
@@ -102,7 +102,7 @@ fn reed_crossing() -> Village {
     ],
     skipped,
     reports: write_notebook(truth, 44, seed: 2, skipped: skipped),
-    interview_seed: 1,
+    interview_seed: 6,
     truth,
     happened: "Raw milk was sold at the cattle market. There was one large wave, and its peak "
       + "fell on days when nobody was counting. A gap in the tally isn't a gap in the illness.",
@@ -124,7 +124,7 @@ fn two_bridges() -> Village {
       on(23, :wedding, "Wedding"),
     ],
     reports: write_notebook(truth, 18, seed: 3),
-    interview_seed: 1,
+    interview_seed: 4,
     truth,
     happened: "The juice at the bridge feast was mixed with river water, but this tally could "
       + "never have shown that. With few cases and a long incubation, two days side by side fit "
@@ -147,7 +147,7 @@ fn stony_field() -> Village {
       on(22, :meeting, "Council"),
     ],
     reports: write_notebook(truth, 62, seed: 4),
-    interview_seed: 1,
+    interview_seed: 5,
     truth,
     happened: "A cracked latrine leaked into the well for over two weeks. When cases go on for much "
       + "longer than the incubation varies, look for a source that lasts, and not for a gathering.",
