@@ -6,6 +6,7 @@ import ./casebook
 import ./rules/places { Place }
 import ./views/delays { IncubationPanel, SpreadPanel, delay_words }
 import ./views/guide { Guide }
+import ./views/interviews { InterviewsPanel }
 import ./views/notebook { Notebook }
 import ./views/suspects { SuspectsPanel }
 import ./views/timeline { Timeline }
@@ -31,6 +32,7 @@ view Page() {
       <SuspectsPanel/>
       <TradeoffMap/>
       <Notebook key={(casebook.place, casebook.round)}/>
+      <InterviewsPanel/>
     </tabs.Panel>
     <Guide/>
     <tooltips.Tooltips/>

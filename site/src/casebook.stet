@@ -1,6 +1,7 @@
 // The page's state: which village is open, and the volunteer's work on each.
 import storage
 import widgets/toasts
+import ./rules/asked { Whom }
 import ./rules/calendar { Day }
 import ./rules/curve { Curve }
 import ./rules/finding { Mark }
@@ -18,6 +19,9 @@ live opened = storage.slot("village", Place.alder_ford, area: :session)
 // What the curves of a village that was cleared here would be, if no other tab had set them since.
 var own_curves = Map<Place, Theory>()
 
+// The interview that's been picked to read again, in place of the latest.
+var reread: Text? = none
+
 pub live is_unreadable = @saved.is_unreadable
 pub live place = @opened.value
 live work = @saved.value.work_on(@place)
@@ -32,6 +36,7 @@ pub live village = @place.village(round: @round)
 pub live tally = @village.tally()
 pub live fitted = Fit(@tally, @guess)
 pub live candidates = rank(@tally, @guess, @village.gatherings)
+pub live interviewee = @asked.people.first_where(it => it == @reread) else @asked.people.last()
 
 pub fn open(chosen: Place) { @opened.set(chosen) }
 
@@ -48,6 +53,24 @@ pub fn change_guess(change: Change) {
   _ = save(@place, @round, :move_curves(change))
   if @own_curves.get(@place) is some(own) { @own_curves[@place] = own.after(change) }
 }
+
+// Returns true if there are answers to show for it.
+pub fn ask(whom: Whom) -> Bool {
+  before = save(@place, @round, :ask(whom)) else return false
+  if whom is :in_notebook(person) and before.asked.people.has(person) {
+    toasts.show("{person} has already been asked in another tab.")
+    @reread = person
+  } else if before.asked.left() == 0 {
+    toasts.show("No interviews are left.")
+    return false
+  } else {
+    @reread = none
+  }
+
+  true
+}
+
+pub fn read_again(person: Str) { @reread = person }
 
 pub fn give_finding(days: [Day]) { _ = save(@place, @round, :give_finding(days, @guess)) }
 
@@ -80,6 +103,10 @@ fn undo_start_over(at: Place, cleared: Work) {
     @own_curves[at] = cleared.guess
   } else {
     toasts.show("Another tab has set the curves on {at.title} since, so they were kept.")
+  }
+
+  if before.has_newer_interviews(cleared) {
+    toasts.show("Someone has been asked in {at.title} since, so the newer interviews were kept.")
   }
 }
 

@@ -1,7 +1,7 @@
 import json
 import test_tabs { BrowserTab, css, open_blank_tab, open_tab, role, wait }
 import ./rules/theory { Theory }
-import ./steps { curve_of }
+import ./steps { ask_neighbors, curve_of, interviews_left, open_village, people_asked }
 
 with test_tabs
 
@@ -251,7 +251,7 @@ fn sleep_through(tab: BrowserTab, steps: fn()) {
 const at_the_feast = "People caught it on Fri 12 March."
 
 // What can be saved in a tab that has missed something.
-type Move = move_curve | give_finding | change_finding | start_over | next_round
+type Move = move_curve | give_finding | change_finding | start_over | next_round | ask
 
 fn make_move(tab: BrowserTab, move: Move) {
   match move {
@@ -269,6 +269,7 @@ fn make_move(tab: BrowserTab, move: Move) {
       tab.click("See what happened")
       tab.click("Next village")
     }
+    :ask => ask_neighbors(tab, 1)
   }
 }
 
@@ -355,7 +356,7 @@ test "changing a finding in a sleeping tab keeps the newer curves" {
 
 test "a tab that slept through a new round catches up, and leaves that round's work alone" {
   set_time_limit(120s)
-  move = Move.all[each(0..5)]
+  move = Move.all[each(0..6)]
   tab = open_round_one()
   if move != :give_finding { name_the_wedding(tab) }
   sleep_through(tab, () => {
@@ -453,4 +454,78 @@ test "a half-filled form doesn't follow another tab into the next round" {
   tab.store(:local, "casebook", `{"work":[["practice",{"round":2}]]}`)
   expect tab.has_text(css(".story"), "Practice round 2.")
   expect tab.is_disabled("Tell them")
+}
+
+const kept_newer = "Someone has been asked in Two Bridges since, so the newer interviews were kept."
+
+test "a tab that slept through the 30th interview catches up, and Undo keeps newer interviews" {
+  set_time_limit(120s)
+  tab = open_village("Two Bridges")
+  ask_neighbors(tab, 29)
+  sleep_through(tab, () => tab.click("Ask Malia Moyo"))
+  expect interviews_left(tab) == "1 left"
+  tab.click(each("Ask Rosa Vega", "Ask the next well neighbor"))
+  expect tab.is_visible("No interviews are left.") and interviews_left(tab) == "0 left"
+  thirty = people_asked(tab)
+  expect thirty.size == 30 and thirty[29] == "Malia Moyo, ill on Wed 10 March"
+
+  tab.click("Start over")
+  expect interviews_left(tab) == "30 left"
+  tab.click("Undo")
+  expect people_asked(tab) == thirty and not tab.is_visible(kept_newer)
+
+  tab.click("Start over")
+  tab.click("Ask Dalia Lopes")
+  tab.click("Undo")
+  expect people_asked(tab) == ["Dalia Lopes, ill on Fri 12 March"] and tab.is_visible(kept_newer)
+}
+
+test "a sleeping tab asks nobody twice, and goes on to the next neighbor" {
+  tab = open_village("Two Bridges")
+  sleep_through(tab, () => {
+    tab.click("Ask Malia Moyo")
+    ask_neighbors(tab, 1)
+  })
+
+  tab.click("Ask Malia Moyo")
+  expect tab.is_visible("Malia Moyo has already been asked in another tab.")
+  expect tab.texts(css("#interview h3")) == ["Malia Moyo, ill on Wed 10 March"]
+  expect interviews_left(tab) == "28 left"
+
+  sleep_through(tab, () => ask_neighbors(tab, 1))
+  ask_neighbors(tab, 1)
+  expect Set.of(people_asked(tab)).size == 4
+}
+
+test "Undo in a sleeping tab keeps an interview that it had missed" {
+  tab = open_village("Two Bridges")
+  ask_neighbors(tab, 2)
+  tab.click("Start over")
+  sleep_through(tab, () => tab.click("Ask Dalia Lopes"))
+  tab.click("Undo")
+  expect people_asked(tab) == ["Dalia Lopes, ill on Fri 12 March"] and tab.is_visible(kept_newer)
+}
+
+test "a curve or a finding in a sleeping tab keeps the interviews, and the next round clears them" {
+  tab = open_round_one()
+  sleep_through(tab, () => ask_neighbors(tab, 2))
+  make_move(tab, each(Move.move_curve, Move.give_finding))
+  expect interviews_left(tab) == "28 left"
+  if tab.is_visible("Give your finding") { blame_none(tab) }
+  make_move(tab, :next_round)
+  expect interviews_left(tab) == "30 left"
+}
+
+test "tabs that take turns share one set of 30 interviews" {
+  set_time_limit(120s)
+  tabs = [open_village("Kiln Hill"), open_village("Kiln Hill"), open_village("Kiln Hill")]
+  for turn in 0..33 {
+    tabs[turn % 3].press_in("Ask the next well neighbor", "enter")
+  }
+
+  for tab in tabs {
+    expect interviews_left(tab) == "0 left" and people_asked(tab) == people_asked(tabs[0])
+  }
+
+  expect Set.of(people_asked(tabs[0])).size == 30
 }

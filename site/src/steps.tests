@@ -1,5 +1,5 @@
 // Steps and questions that several page tests share.
-import test_tabs { BrowserTab, open_blank_tab }
+import test_tabs { BrowserTab, css, open_blank_tab, open_tab }
 import ./rules/calendar { march }
 
 // What the start, peak and end of a curve say that they are.
@@ -38,3 +38,23 @@ pub fn set_exposure(tab: BrowserTab, start: Int, peak: Int, end: Int) {
     }
   }
 }
+
+pub fn open_village(title: Str) -> BrowserTab {
+  tab = open_tab("/")
+  tab.click(title)
+  tab
+}
+
+// Asks from the notebook's line for this person and date, as in "14 Mar".
+pub fn ask_on_line(tab: BrowserTab, person: Str, date: Str) {
+  line = tab.texts(css(".reports tbody tr")).find_where(it => it.starts_with("{person} {date}"))
+  tab.click(css("#ask-{line else panic("the notebook has no such line")}"))
+}
+
+pub fn ask_neighbors(tab: BrowserTab, count: Int) {
+  for _ in 0..count { tab.click("Ask the next well neighbor") }
+}
+
+pub fn interviews_left(tab: BrowserTab) -> Text { tab.texts(css(".interviews .left")).join("") }
+
+pub fn people_asked(tab: BrowserTab) -> List<Text> { tab.texts(css(".interviews option")) }

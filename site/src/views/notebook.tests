@@ -7,7 +7,7 @@ test "someone who was written down twice is counted on the earlier day" {
   expect tab.has_text(css(".summary"), "40 reports of 37 people.")
   tab.type(css("input[type=search]"), "Celia Santos")
   expect tab.texts(css(".reports td")).filter(text => text != "")
-    == ["Celia Santos", "10 Mar", "Counted", "Celia Santos", "11 Mar", "Repeat"]
+    == ["Celia Santos", "10 Mar", "Counted", "Ask", "Celia Santos", "11 Mar", "Repeat", "Ask"]
 }
 
 test "the notebook says how many rounds were missed" {
