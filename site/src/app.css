@@ -16,5 +16,5 @@ main, .desk, .curves, .delays { display: grid; grid-template-columns: minmax(0, 
 .clinic :global(svg) { flex: none; width: 1.6rem; height: 1.6rem; color: var(--incubation) }
 
 @media (min-width: 64rem) {
-  .desk { grid-template-columns: minmax(0, 1fr) 22rem }
+  .desk { grid-template-columns: minmax(0, 1fr) 22rem; grid-auto-flow: dense }
 }

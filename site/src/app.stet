@@ -4,6 +4,7 @@ import widgets/toasts
 import widgets/tooltips
 import ./casebook
 import ./rules/places { Place }
+import ./views/comparison { ComparisonPanel }
 import ./views/delays { IncubationPanel, SpreadPanel, delay_words }
 import ./views/guide { Guide }
 import ./views/interviews { InterviewsPanel }
@@ -33,6 +34,7 @@ view Page() {
       <TradeoffMap/>
       <Notebook key={(casebook.place, casebook.round)}/>
       <InterviewsPanel/>
+      <ComparisonPanel/>
     </tabs.Panel>
     <Guide/>
     <tooltips.Tooltips/>

@@ -58,3 +58,13 @@ pub fn ask_neighbors(tab: BrowserTab, count: Int) {
 pub fn interviews_left(tab: BrowserTab) -> Text { tab.texts(css(".interviews .left")).join("") }
 
 pub fn people_asked(tab: BrowserTab) -> List<Text> { tab.texts(css(".interviews option")) }
+
+// Asks the notebook's first 15 people, and the first 15 well neighbors.
+pub fn ask_the_usual_30(tab: BrowserTab) {
+  for _ in 0..15 {
+    line = tab.texts(css(".ask")).find("Ask") else panic("the notebook has too few people")
+    tab.click(css("#ask-{line}"))
+  }
+
+  ask_neighbors(tab, 15)
+}

@@ -26,8 +26,9 @@ pub fn weekday_of(day: Day) -> Text { weekdays[day % 7] }
 pub fn day_name(day: Day) -> Text { "{weekday_of(day)} {date_of(day)} March" }
 
 // Such as "Wedding, Council and Boat race".
-pub fn names_of(gatherings: [Gathering]) -> Text {
-  var names = gatherings.map(gathering => gathering.name)
+pub fn names_of(gatherings: [Gathering]) -> Text { joined(gatherings.map(it => it.name)) }
+
+pub fn joined(take names: List<Text>) -> Text {
   last = names.pop() else return ""
   if names.is_empty() { last } else { "{names.join(", ")} and {last}" }
 }

@@ -11,6 +11,8 @@ h3 span { font-weight: 400 }
 .answers dd { white-space: nowrap }
 .answers .yes { font-weight: 700 }
 
+.advice b { color: var(--foreground) }
+
 @media (min-width: 64rem) {
   section { grid-column: 2 }
 }

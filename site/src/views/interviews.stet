@@ -38,6 +38,15 @@ pub view InterviewsPanel() {
         </select>
       </label>
     }
+    <p class="hint advice">
+      <b>"Ask the well too."</b>
+      " If most of the sick went to a market, that means little when most of the well went too."
+    </p>
+    <p class="hint advice">
+      <b>"Ask the earliest cases."</b>
+      " Later ones may have caught it at home, and never been near the source. But someone who was "
+      "already ill by a gathering's day can't have caught it there, so that answer isn't used."
+    </p>
   </section>
 }
 
