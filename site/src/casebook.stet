@@ -72,7 +72,9 @@ pub fn ask(whom: Whom) -> Bool {
 
 pub fn read_again(person: Str) { @reread = person }
 
-pub fn give_finding(days: [Day]) { _ = save(@place, @round, :give_finding(days, @guess)) }
+pub fn give_finding(days: [Day]) {
+  _ = save(@place, @round, :give_finding(days, @guess, @asked))
+}
 
 pub fn mark_for(at: Place) -> Mark? { @saved.value.mark_for(at) }
 

@@ -1,7 +1,9 @@
 import json
 import test_tabs { BrowserTab, css, open_blank_tab, open_tab, role, wait }
 import ./rules/theory { Theory }
-import ./steps { ask_neighbors, curve_of, interviews_left, open_village, people_asked }
+import ./steps {
+  ask_neighbors, ask_the_usual_30, curve_of, interviews_left, open_village, people_asked,
+}
 
 with test_tabs
 
@@ -528,4 +530,26 @@ test "tabs that take turns share one set of 30 interviews" {
   }
 
   expect Set.of(people_asked(tabs[0])).size == 30
+}
+
+test "a finding in a sleeping tab goes by the interviews on its screen, and keeps the saved ones" {
+  set_time_limit(120s)
+  tab = open_village("Two Bridges")
+  are_on_screen = each(false, true)
+  if are_on_screen {
+    ask_the_usual_30(tab)
+    sleep_through(tab, () => tab.click("Start over"))
+  } else {
+    sleep_through(tab, () => ask_the_usual_30(tab))
+  }
+
+  tab.click("Give your finding")
+  tab.click("Bridge feast on Sun 7 March")
+  tab.click("Tell them")
+  expect (tab.texts(css("dialog h2"))[0], interviews_left(tab))
+    == if are_on_screen {
+      ("The interviews settle it", "30 left")
+    } else {
+      ("Surer than the tally allows", "0 left")
+    }
 }

@@ -1,6 +1,8 @@
 // Marks a volunteer's finding against what the tally supports, so that a lucky guess doesn't pass.
 import json { Json }
+import ./asked { Asked }
 import ./calendar { Day }
+import ./comparison { Counts, compare, lead }
 import ./fit { Fit }
 import ./ranking { Candidate, margin, rank, suspects }
 import ./theory { Theory }
@@ -14,26 +16,33 @@ Misfits is Json
 // A mark without a tick has misfits if the finding followed the ranking, but the truth fits better.
 pub type Mark =
   | sound
+  | settled(Counts)
   | fits_as_well(Misfits)
   | too_sure(Misfits?)
   | too_broad(Misfits?)
   | mistaken(Misfits?)
 
-pub fn Mark.earns_tick(self) -> Bool { self is :sound | :fits_as_well(_) }
+pub fn Mark.earns_tick(self) -> Bool { self is :sound | :settled(_) | :fits_as_well(_) }
 
 // Each gathering is known by its day. To name none is to say that no gathering explains the tally.
-// `misfits` is what `weigh` said when the finding was given.
-pub fn mark(named: [Day], supported: [Day], misfits: Misfits?) -> Mark {
+// `misfits` and `backing` are what `weigh` and `backing_for` said when the finding was given.
+pub fn mark(named: [Day], supported: [Day], misfits: Misfits?, backing: Counts? = none) -> Mark {
   spec leaves_one_out = any day in supported { not named.has(day) }
   spec adds_another = any day in named { not supported.has(day) }
   claim (result == :sound) == every day: Day { named.has(day) == supported.has(day) }
 
-  // The tick is for a sound finding or one that's about as good as the truth, and for no other.
+  // The interviews only choose among gatherings that the tally supports, and they come first.
+  spec is_settled = backing is not none and named.size > 0 and leaves_one_out and not adds_another
+  claim (result is :settled(_)) == is_settled
+  claim if result is :settled(shown) { backing == shown }
+
+  // The tick is for a finding that's sound, settled or about as good as the truth, and for no
+  // other.
   spec is_as_good = misfits is some(both) and both.named <= both.truth + 6
-  claim result.earns_tick() == (result == :sound or is_as_good)
+  claim result.earns_tick() == (result == :sound or is_settled or is_as_good)
 
   // Too sure is some of the suspects and nobody else. Too broad is all of them and somebody else.
-  claim if not is_as_good {
+  claim if not is_as_good and not is_settled {
     (result is :too_sure(_)) == (named.size > 0 and leaves_one_out and not adds_another)
       and (result is :too_broad(_)) == (supported.size > 0 and adds_another and not leaves_one_out)
   }
@@ -50,10 +59,34 @@ pub fn mark(named: [Day], supported: [Day], misfits: Misfits?) -> Mark {
   names_all = supported.all(day => named.has(day))
   names_no_others = named.all(day => supported.has(day))
   if names_all and names_no_others { return :sound }
+  names_some = names_no_others and not named.is_empty()
+  if names_some and backing is some(counts) { return :settled(counts) }
   if misfits is some(both) and both.named <= both.truth + margin { return :fits_as_well(both) }
-  if names_no_others and not named.is_empty() { return :too_sure(misfits) }
+  if names_some { return :too_sure(misfits) }
   if names_all and not supported.is_empty() { return :too_broad(misfits) }
   :mistaken(misfits)
+}
+
+// The counts of the row that the interviews point to, if the finding names just that gathering.
+pub fn backing_for(named: [Day], asked: Asked, village: Village) -> Counts? {
+  spec compared = compare(village, asked)
+  claim match lead(compared.map(row => row.score())) {
+    :points_to(:gathering(blamed)) => if names_just(named, blamed.day) {
+      any row in compared { row.topic == :gathering(blamed) and result == row.counts() }
+    } else {
+      result is none
+    }
+    else => result is none
+  }
+
+  rows = compare(village, asked)
+  :points_to(:gathering(gathering)) = lead(rows.map(row => row.score())) else return none
+  if named.is_empty() or named.any(day => day != gathering.day) { return none }
+  rows.first_where(row => row.topic == :gathering(gathering)).map(row => row.counts())
+}
+
+spec fn names_just(named: [Day], blamed: Day) -> Bool {
+  named.has(blamed) and every day in named { day == blamed }
 }
 
 // Sets a finding beside the truth, if it follows from the volunteer's curves and the clinic's word.
@@ -131,22 +164,45 @@ pub proof fn good_reasoning_earns_the_tick(
   guess: Theory,
   village: Village,
   supported: [Day],
+  backing: Counts?,
 ) {
   require follows_the_evidence(named, guess, village)
   require fits_about_as_well_as_the_truth(named, guess, village)
-  claim mark(named, supported, weigh(named, guess, village)).earns_tick()
+  claim mark(named, supported, weigh(named, guess, village), backing: backing).earns_tick()
 }
 
 // The misfits either lift a mark to "can't tell", or leave its headline as it is.
-pub proof fn misfits_only_lift_a_mark(named: [Day], supported: [Day], misfits: Misfits?) {
-  spec weighed = mark(named, supported, misfits)
-  claim match mark(named, supported, none) {
+pub proof fn misfits_only_lift_a_mark(
+  named: [Day],
+  supported: [Day],
+  misfits: Misfits?,
+  backing: Counts?,
+) {
+  spec weighed = mark(named, supported, misfits, backing: backing)
+  claim match mark(named, supported, none, backing: backing) {
     :sound => weighed == :sound
+    :settled(counts) => weighed == :settled(counts)
     :fits_as_well(_) => false
     :too_sure(_) => weighed is :too_sure(_) | :fits_as_well(_)
     :too_broad(_) => weighed is :too_broad(_) | :fits_as_well(_)
     :mistaken(_) => weighed is :mistaken(_) | :fits_as_well(_)
   }
+}
+
+// Asking never costs anyone their mark: the interviews either settle a finding or leave it alone.
+pub proof fn interviews_only_lift_a_mark(
+  named: [Day],
+  supported: [Day],
+  misfits: Misfits?,
+  backing: Counts?,
+) {
+  spec backed = mark(named, supported, misfits, backing: backing)
+  claim backed == mark(named, supported, misfits) or backed is :settled(_)
+}
+
+// With nobody asked, a finding is marked by the tally alone.
+pub proof fn no_interviews_back_nothing(named: [Day], village: Village) {
+  claim backing_for(named, Asked(), village) is none
 }
 
 expect mark([], [], none) == :sound

@@ -2,6 +2,7 @@
 import json { Json }
 import ./asked { Asked, Whom }
 import ./calendar { Day, march }
+import ./comparison { Counts }
 import ./curve { Curve }
 import ./finding { Mark, Misfits }
 import ./places { Place }
@@ -16,13 +17,14 @@ pub const first_guess = Theory {
 }
 
 // `named` has the days of the gatherings in the volunteer's finding, once they've given one.
-// `misfits` is noted at that moment, so that moving the curves afterward can't change the mark.
-// `ever_asked` counts the round's interviews, even cleared ones, so that Undo can tell which are
-// newer.
+// `misfits` and `backing` are noted at that moment, so that no later curve or interview can change
+// the mark. `ever_asked` counts the round's interviews, even cleared ones, so that Undo can tell
+// which are newer.
 pub data Work {
   guess: Theory = first_guess,
   named: List<Day>? = none,
   misfits: Misfits? = none,
+  backing: Counts? = none,
   round: Int = 1,
   asked: Asked = Asked(),
   ever_asked: Int = 0,
@@ -30,13 +32,13 @@ pub data Work {
 
 Work is Json
 
-// Everything that a volunteer can do to their work. A finding comes with the curves that they were
-// looking at. An undo comes with the work that was cleared, and the only curves that it may
-// replace.
+// Everything that a volunteer can do to their work. A finding comes with the curves and the
+// interviews that they were looking at. An undo comes with the work that was cleared, and the only
+// curves that it may replace.
 pub type Step =
   | move_curves(Change)
   | ask(Whom)
-  | give_finding(named: List<Day>, seen: Theory)
+  | give_finding(named: List<Day>, seen: Theory, heard: Asked)
   | start_over
   | undo_start_over(cleared: Work, replaceable: Theory)
   | next_round
@@ -50,14 +52,14 @@ pub fn Casebook.new() -> Casebook { Casebook {} }
 pub fn Casebook.work_on(self, place: Place) -> Work { @work.get(place) else Work {} }
 
 pub fn Casebook.mark_for(self, place: Place) -> Mark? {
-  // A mark depends on the round and on what was saved with the finding, and not on the curves.
-  claim result
-    == earned(place, @work_on(place).round, @work_on(place).named, @work_on(place).misfits)
+  // A mark depends on the round and on what was saved with the finding, and on nothing else.
+  spec saved = @work_on(place)
+  claim result == earned(place, saved.round, saved.named, saved.misfits, saved.backing)
 
   done = @work_on(place)
   days = try done.named
   supported = place.village(round: done.round).fair_suspects().map(gathering => gathering.day)
-  finding.mark(days, supported, done.misfits)
+  finding.mark(days, supported, done.misfits, backing: done.backing)
 }
 
 // `round` is the one that the volunteer was looking at, which may be over if their tab was asleep.
@@ -74,7 +76,7 @@ pub fn Casebook.apply(edit self, place: Place, round: Int, step: Step) -> Work? 
     other == place or @work_on(other) == (old self).work_on(other)
   }
 
-  // No village's mark, or the misfits in it, is changed by moving a curve or by an interview.
+  // No village's mark, or the figures in it, is changed by moving a curve or by an interview.
   claim if step is :move_curves(_) | :ask(_) {
     every at: Place { @mark_for(at) == (old self).mark_for(at) }
   }
@@ -96,9 +98,10 @@ fn Work.after(self, step: Step, place: Place) -> Work {
   claim match step {
     :move_curves(change) => result.guess == @guess.after(change) and has_same_finding(result, self)
     :ask(_) => result.guess == @guess and has_same_finding(result, self)
-    :give_finding(named, seen) => result.guess == @guess
+    :give_finding(named, seen, heard) => result.guess == @guess
       and result.named == named
       and result.misfits == finding.weigh(named, seen, place.village(round: @round))
+      and result.backing == finding.backing_for(named, heard, place.village(round: @round))
     :start_over | :next_round => result.guess == first_guess and has_no_finding(result)
     :undo_start_over(cleared, replaceable) => has_same_finding(
       result,
@@ -125,7 +128,7 @@ fn Work.after(self, step: Step, place: Place) -> Work {
 
   // A finding is only lost to a new one, a fresh start or a new round, and a round is never gone
   // back on. These cover any step that's added later.
-  spec is_replaced = step is :give_finding(_, _) | :start_over | :next_round
+  spec is_replaced = step is :give_finding(_, _, _) | :start_over | :next_round
   claim if @named is not none and not is_replaced { has_same_finding(result, self) }
   claim result.round == if step is :next_round { @round + 1 } else { @round }
 
@@ -135,10 +138,10 @@ fn Work.after(self, step: Step, place: Place) -> Work {
       asked = @asked.after(whom, place.village(round: @round))
       if asked == @asked { self } else { Work { ..self, asked, ever_asked: @ever_asked + 1 } }
     }
-    :give_finding(named, seen) => Work {
-      ..self,
-      named,
-      misfits: finding.weigh(named, seen, place.village(round: @round)),
+    :give_finding(named, seen, heard) => {
+      village = place.village(round: @round)
+      misfits = finding.weigh(named, seen, village)
+      Work { ..self, named, misfits, backing: finding.backing_for(named, heard, village) }
     }
     :start_over => Work { round: @round, ever_asked: @ever_asked }
     :undo_start_over(cleared, replaceable) => {
@@ -153,14 +156,22 @@ fn Work.after(self, step: Step, place: Place) -> Work {
 }
 
 spec fn has_same_finding(one: Work, other: Work) -> Bool {
-  one.named == other.named and one.misfits == other.misfits
+  one.named == other.named and one.misfits == other.misfits and one.backing == other.backing
 }
 
-spec fn has_no_finding(work: Work) -> Bool { work.named is none and work.misfits is none }
+spec fn has_no_finding(work: Work) -> Bool {
+  work.named is none and work.misfits is none and work.backing is none
+}
 
 // A finding is marked against the suspects that the true incubation and spread would give.
-spec fn earned(place: Place, round: Int, named: List<Day>?, misfits: Misfits?) -> Mark? {
+spec fn earned(
+  place: Place,
+  round: Int,
+  named: List<Day>?,
+  misfits: Misfits?,
+  backing: Counts?,
+) -> Mark? {
   village = place.village(round: round)
   supported = suspects(rank(village.tally(), village.truth, village.gatherings))
-  finding.mark(try named, supported.map(gathering => gathering.day), misfits)
+  finding.mark(try named, supported.map(gathering => gathering.day), misfits, backing: backing)
 }

@@ -2,6 +2,7 @@
 import widgets/dialog
 import ../casebook
 import ../rules/calendar { Day, Gathering, day_name, names_of }
+import ../rules/comparison { Counts }
 import ../rules/finding { Mark, Misfits }
 import ../rules/ranking { margin }
 
@@ -98,6 +99,7 @@ view Debrief(mark: Mark, on.reconsider, on.close) {
       }
     </dl>
     match mark {
+      :settled(counts) => <Backing counts={counts}/>
       :fits_as_well(misfits) => <Comparison misfits={misfits}>
         "Your finding fits about as well as the truth, or better, so counting cases can't settle "
         "it. Ask the sick and the well where they went and what they drank."
@@ -118,6 +120,16 @@ view Debrief(mark: Mark, on.reconsider, on.close) {
   </div>
 }
 
+view Backing(counts: Counts) {
+  <dl>
+    <div><dt>"Did the sick go?"</dt><dd>"{counts.sick_yes} yes, {counts.sick_no} no"</dd></div>
+    <div><dt>"Did the well go?"</dt><dd>"{counts.well_yes} yes, {counts.well_no} no"</dd></div>
+  </dl>
+  <p>
+    "The tally couldn't choose between those gatherings, but your interviews singled this one out."
+  </p>
+}
+
 view Comparison(misfits: Misfits, children: view()) {
   <dl>
     <div><dt>"Your finding's misfit"</dt><dd>"{misfits.named}"</dd></div>
@@ -132,6 +144,7 @@ fn listed(gatherings: [Gathering]) -> Text {
 
 table headline(mark: Mark) -> Str {
   :sound           => "A sound finding"
+  :settled(_)      => "The interviews settle it"
   :fits_as_well(_) => "The tally can't tell these apart"
   :too_sure(_)     => "Surer than the tally allows"
   :too_broad(_)    => "The tally can narrow it down further"

@@ -1,5 +1,5 @@
 import test_tabs { BrowserTab, css, open_blank_tab, open_tab }
-import ../steps { open_round, set_exposure }
+import ../steps { ask_neighbors, ask_the_usual_30, open_round, open_village, set_exposure }
 
 with test_tabs
 
@@ -363,4 +363,67 @@ test "a saved finding that was too sure or too broad gains the tick only by its 
     expect debrief(tab)[0] == expected and tab.count(css(".solved")) == ticks
     expect tab.texts(css("dialog dl + dl dd")).join(" ") == figures
   }
+}
+
+const bridge_feast = "Bridge feast on Sun 7 March"
+const saturday_market = "Saturday market on Sat 6 March"
+const both_suspects = "Saturday market and Bridge feast"
+
+fn change_finding(tab: BrowserTab, choices: [Str]) {
+  tab.click("Change my finding")
+  tell(tab, choices)
+}
+
+test "the interviews settle Two Bridges for the Bridge feast alone, once it's given again" {
+  set_time_limit(120s)
+  tab = open_village("Two Bridges")
+  give_finding(tab, [bridge_feast])
+  expect debrief(tab) == ["Surer than the tally allows", "Bridge feast", both_suspects]
+  tab.press("escape")
+  ask_the_usual_30(tab)
+  tab.click("See what happened")
+  expect debrief(tab) == ["Surer than the tally allows", "Bridge feast", both_suspects]
+  expect tab.count(css(".solved")) == 0
+
+  change_finding(tab, [bridge_feast])
+  expect debrief(tab)
+    == ["The interviews settle it", "Bridge feast", both_suspects, "14 yes, 0 no", "3 yes, 11 no"]
+  expect tab.count(css(".solved")) == 1
+
+  change_finding(tab, [saturday_market])
+  expect debrief(tab) == ["Surer than the tally allows", "Saturday market", both_suspects]
+  expect tab.count(css(".solved")) == 0
+  change_finding(tab, [saturday_market, bridge_feast])
+  expect debrief(tab) == ["A sound finding", both_suspects, both_suspects]
+}
+
+test "a settled finding keeps its counts through more interviews, an Undo and a reload" {
+  set_time_limit(120s)
+  tab = open_village("Two Bridges")
+  for line in 0..7 { tab.click(css("#ask-{line}")) }
+  ask_neighbors(tab, 8)
+  row = ".rows tbody tr:nth-child(2) .said"
+  said = tab.texts(css(row))
+  give_finding(tab, [bridge_feast])
+  settled = debrief(tab)
+  expect settled[0] == "The interviews settle it"
+  expect said[0].starts_with("{settled[3]},") and said[1].starts_with("{settled[4]},")
+
+  tab.press("escape")
+  ask_neighbors(tab, 5)
+  expect tab.texts(css(row)) != said
+  tab.click("Start over")
+  ask_neighbors(tab, 1)
+  tab.click("Undo")
+  tab.reload()
+  tab.click("See what happened")
+  expect debrief(tab) == settled and tab.count(css(".solved")) == 1
+}
+
+test "naming none is still sound in Stony Field, where the interviews point to the water" {
+  set_time_limit(120s)
+  tab = open_village("Stony Field")
+  ask_the_usual_30(tab)
+  give_finding(tab, ["None of them"])
+  expect debrief(tab) == ["A sound finding", "No gathering", "No gathering"]
 }
