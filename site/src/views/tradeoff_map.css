@@ -35,6 +35,9 @@
 
 .axis-names { display: flex; justify-content: space-between; gap: 1rem; font-size: 0.74rem }
 
+.empty-row { margin-top: 0.5rem; font-size: 0.82rem }
+.empty-row b { color: var(--incubation) }
+
 @media (max-width: 40rem) {
   .minor { visibility: hidden }
 }

@@ -4,12 +4,14 @@ import ../rules/calendar { Day, date_of, day_count, day_name }
 import ../rules/fit { close_fit_limit }
 import ../rules/theory { delay_span }
 import ../rules/tradeoff { Pairing }
+import ../rules/village { Illness }
 import ./occasion_icon { OccasionIcon }
 
 pub view TradeoffMap() {
   // Sliding a curve leaves this as it is, so the map is only worked out again for a new shape.
   live shapes = tradeoff.rewound(casebook.guess)
   live pairings = tradeoff.pairings(casebook.tally, @shapes)
+  live illness = casebook.village.illness
 
   <section class="panel">
     <header><h2>"Early and slow, or late and quick?"</h2></header>
@@ -27,14 +29,33 @@ pub view TradeoffMap() {
       for pairing in @pairings key (pairing.theory.exposure.peak, pairing.theory.incubation.peak) {
         <Square pairing={pairing} limit={close_fit_limit(casebook.tally)}/>
       }
-      <div class="clinic-row" style.grid-row={row_of(casebook.village.illness.incubation.peak)}>
-        <span>{casebook.village.illness.label}</span>
+      <div class="clinic-row" style.grid-row={row_of(@illness.incubation.peak)}>
+        <span>{@illness.label}</span>
       </div>
     </div>
     <p class="hint axis-names">
       <span>"↑ Usual incubation, in days"</span><span>"Peak of exposure, in March →"</span>
     </p>
+    if not @pairings.any(it => it.theory.incubation.peak == @illness.incubation.peak) {
+      <EmptyRow illness={@illness} shortest={@shapes.incubation.peak}/>
+    }
   </section>
+}
+
+// `shortest` is the lowest row that the volunteer's incubation can be slid to.
+view EmptyRow(illness: Illness, shortest: Int) {
+  usual = illness.incubation.peak.with_noun("day", "days")
+
+  <p class="empty-row">
+    <b>"The {illness.label} row is empty,"</b>
+    " because your incubation curve is too wide to slide there. With its peak at {usual}, "
+    if illness.incubation.peak < shortest {
+      "it would start less than a day after exposure. Drag its start nearer to its peak, "
+    } else {
+      "it would end more than {delay_span.high} days after exposure. Drag its end nearer to its peak, "
+    }
+    "or pick {illness.label} from the handbook, under Incubation."
+  </p>
 }
 
 view Axes() {
