@@ -1,6 +1,6 @@
 section { display: flex; flex-direction: column; gap: 0.5rem }
 
-.verdict {
+.verdict, .repeated {
   align-content: center;
   min-height: 3.6rem;
   padding: 0.45rem 0.75rem;
@@ -9,8 +9,15 @@ section { display: flex; flex-direction: column; gap: 0.5rem }
   font-size: 0.9rem;
 }
 
-.verdict.one { background: var(--success-soft); color: var(--success) }
-.verdict.several { background: var(--warning-soft); color: var(--warning) }
+.one { background: var(--success-soft); color: var(--success) }
+.several { background: var(--warning-soft); color: var(--warning) }
+
+/* There's room for three lines, so that a new sentence doesn't move a curve that's being dragged. */
+.repeated { min-height: 3.75rem; margin-bottom: 0.4rem; padding-block: 0.3rem; font-size: 0.82rem; line-height: 1rem }
+
+@media (min-width: 64rem) {
+  .repeated { display: none }
+}
 
 .ranking { flex: 1; margin: 0 -0.55rem; padding: 0; list-style: none }
 .ranking li { margin: 0 }

@@ -7,30 +7,9 @@ import ./debrief { FindingButton }
 import ./occasion_icon { OccasionIcon }
 
 pub view SuspectsPanel() {
-  live verdict = ranking.verdict(casebook.candidates)
-
   <section class="panel">
     <header><h2>"Which gathering?"</h2></header>
-    <p
-      class="verdict"
-      class.one={@verdict is :best(_)}
-      class.several={@verdict is :tied(_) | :several(_)}
-      role="status"
-    >
-      match @verdict {
-        :nothing_fits => <span><b>"No gathering fits"</b> " with this incubation and spread."</span>
-        :best(only) => <span>
-          <b>"{only.name} fits best,"</b> " if your incubation and spread are right."
-        </span>
-        :tied(only) => <span>
-          <b>"Unresolved."</b>
-          " {only.trial.gathering.name} fits about as well as {names_of(only.similar)}."
-        </span>
-        :several(leaders) => <span>
-          <b>"Unresolved."</b> " {names_of(leaders)} fit about equally well."
-        </span>
-      }
-    </p>
+    <Sentence class="verdict" role="status"/>
     <ol class="ranking" aria-label="Gatherings, with the best fit first">
       for candidate in casebook.candidates key candidate.trial.gathering.day {
         <li><Row candidate={candidate} total={casebook.tally.total()}/></li>
@@ -43,6 +22,29 @@ pub view SuspectsPanel() {
       <FindingButton/>
     </footer>
   </section>
+}
+
+// This is for beside the chart, and only shows where the ranking is below the curves.
+pub view RepeatedVerdict() { <Sentence class="repeated"/> }
+
+view Sentence(...p) {
+  live verdict = ranking.verdict(casebook.candidates)
+
+  <p class.one={@verdict is :best(_)} class.several={@verdict is :tied(_) | :several(_)} ...>
+    match @verdict {
+      :nothing_fits => <span><b>"No gathering fits"</b> " with this incubation and spread."</span>
+      :best(only) => <span>
+        <b>"{only.name} fits best,"</b> " if your incubation and spread are right."
+      </span>
+      :tied(only) => <span>
+        <b>"Unresolved."</b>
+        " {only.trial.gathering.name} fits about as well as {names_of(only.similar)}."
+      </span>
+      :several(leaders) => <span>
+        <b>"Unresolved."</b> " {names_of(leaders)} fit about equally well."
+      </span>
+    }
+  </p>
 }
 
 view Row(candidate: Candidate, total: Size) {

@@ -1,5 +1,5 @@
 import test_tabs { css, open_tab }
-import ../steps { open_round, open_sparse_round, set_incubation_to_one_day }
+import ../steps { open_round, open_sparse_round, open_village, set_incubation_to_one_day }
 
 with test_tabs
 
@@ -102,4 +102,34 @@ test "two poor fits that each explain some cases still name each other" {
     expect row.starts_with(name) and row.contains("could explain 8 of")
     expect row.ends_with("Unresolved against {rival}")
   }
+}
+
+test "on a phone, the ranking's sentence is repeated by the chart, and follows the curves" {
+  set_time_limit(120s)
+  tab = open_village("Two Bridges")
+  expect not tab.is_visible(css(".repeated"))
+  tab.resize(360, 740)
+  for (illness, sentence) in [
+    ("Norovirus", "No gathering fits with this incubation and spread."),
+    ("Cryptosporidium", "Unresolved. Bridge feast and Saturday market fit about equally well."),
+  ] {
+    tab.type("Incubation from the handbook", illness)
+    expect tab.texts(css(".repeated, .verdict")) == [sentence, sentence]
+
+    // One screen has room for the sentence, the chart and the curve that changes the ranking.
+    (words, chart) = (tab.bounding_box(css(".repeated")), tab.bounding_box(css(".chart")))
+    lane = tab.bounding_box(css(".lane.incubation"))
+    expect words.x >= 0.0 and words.x + words.width <= 360.0
+    expect 0.0 <= chart.y - (words.y + words.height) <= 60.0
+    expect lane.y + lane.height - words.y <= 740.0
+  }
+}
+
+test "on a phone, even the longest sentence doesn't move the curves" {
+  tab = open_sparse_round()
+  tab.resize(360, 740)
+  height = tab.bounding_box(css(".repeated")).height
+  set_incubation_to_one_day(tab)
+  expect tab.has_text(css(".repeated"), "Wedding, Cattle market, Fish market and Harvest feast.")
+  expect tab.bounding_box(css(".repeated")).height == height
 }

@@ -5,6 +5,7 @@ import ../rules/curve { Curve }
 import ../rules/fit { close_fit_limit }
 import ./curve_editor { CurveEditor }
 import ./occasion_icon { OccasionIcon }
+import ./suspects { RepeatedVerdict }
 import ./tally_chart { Legend, TallyChart }
 
 pub view Timeline() {
@@ -15,6 +16,7 @@ pub view Timeline() {
       <h2>"{casebook.tally.total()} reported cases"</h2>
       <Score/>
     </header>
+    <RepeatedVerdict/>
     <Legend has_spread={casebook.guess.has_spread}/>
     <TallyChart fit={casebook.fitted}/>
     <div class="dates" aria-hidden="true">
