@@ -82,6 +82,7 @@ pub fn backing_for(named: [Day], asked: Asked, village: Village) -> Counts? {
   rows = compare(village, asked)
   :points_to(:gathering(gathering)) = lead(rows.map(row => row.score())) else return none
   if named.is_empty() or named.any(day => day != gathering.day) { return none }
+  prove named[0] == gathering.day
   rows.first_where(row => row.topic == :gathering(gathering)).map(row => row.counts())
 }
 
