@@ -34,7 +34,7 @@ These were decided here, and no epidemiologist has reviewed them. The owner has 
 
 ## Interviews
 
-Each village and practice round allows 30. Ask anyone in the notebook, or the next well neighbor, whose name isn't in it. Nobody is asked twice, and reading someone's answers again is free.
+Each village and practice round allows 30. Ask anyone in the notebook, or the next well neighbor, whose name isn't in it. Nobody is asked twice, and reading someone's answers again is free. With the keys, Tab stops at one of the notebook's buttons, and the up and down arrows go to the others.
 
 **The answers** are made up, and are the same for everyone, in any order of asking. Each person says yes, no or "can't remember" to each gathering and to the shared water. Whoever caught it from the true source never says no to it, and a source that lasts is the shared water. Otherwise about one in three went or drank, housemates included. About one answer in ten is "can't remember". In the five villages, the notebook's first 15 people and the first 15 well neighbors point to the true source.
 
@@ -48,7 +48,7 @@ Each village and practice round allows 30. Ask anyone in the notebook, or the ne
 
 **A finding that isn't sound** is told **"The interviews settle it"**, and gets its tick, if it names just the gathering that the interviews on its screen point to, and the tally supports that one among others. Its debrief gives that row's yes and no counts as they were, and no misfits. Later interviews change no mark.
 
-**The rule's limit.** Chance can point to an innocent gathering. If the tally supports that one too, naming it earns the tick.
+**The rule's limit.** Chance can point to an innocent gathering. If the tally supports that one too, naming it earns the tick. It's rare, but does happen: in practice round 735, the first 15 people and 12 well neighbors point to the Football final. In the first 1,000 rounds, the first 15 people and 15 neighbors point to the true source in 883, and to nothing in the rest.
 
 ## When the tally can't tell
 
@@ -80,7 +80,7 @@ A browser has no lock on its storage, so if two tabs save within a few milliseco
 
 ## Damaged work
 
-If the saved work can't be read, the page says so as it opens, and the villages start afresh. The notice stays until new work is saved, and that save copies the damaged text to the key `casebook.unread`, or if that's taken, to `casebook.unread.2` and so on. Damage that leaves the text readable gets no notice: a field whose name is garbled reads as one that was never saved.
+If the saved work can't be read, the page says so as it opens, and the villages start afresh. The notice stays until new work is saved, and that save copies the damaged text to the key `casebook.unread`, or if that's taken, to `casebook.unread.2` and so on. Damage that leaves the text readable gets no notice: a field whose name is garbled reads as one that was never saved, and an interview whose person's name is garbled reads as a well neighbor's.
 
 ## The rules, and what's proved
 
@@ -106,19 +106,25 @@ The proofs are about the files in rules/, for any tally and curves. They cover t
 
 The suspects are just those marked Best fit or Unresolved, and a gathering that explains some cases is never let off while a worse fit is suspected. The sentence above the ranking only announces a gathering that beats every other by more than 6 points.
 
-**A finding gets the mark that it should.** It's proved that a finding is marked against the suspects under the true incubation and spread. It's sound just when it names the same gatherings. Unless the three conditions lift it, it's "Surer than the tally allows" just when it names some of them, but not all, and no others, and "The tally can narrow it down further" just when there's at least one, and it names them all and another.
+**A finding gets the mark that it should.** It's proved that a finding is marked against the suspects under the true incubation and spread. It's sound just when it names the same gatherings. Unless the interviews or the three conditions lift it, it's "Surer than the tally allows" just when it names some of them, but not all, and no others, and "The tally can narrow it down further" just when there's at least one, and it names them all and another.
 
 **A finding that meets the three conditions always gets the tick.** That's proved of the mark, for any village and curves, and for "None of them" too. It's also proved that a finding is saved with its two misfits just when it meets the first two conditions, that they're its own and the true curves', that it's told that the tally can't tell only if it meets the third too, and that otherwise the misfits leave its headline as it is. The debrief's words, and that the page draws the tick, are only tested.
 
-**A finding keeps its mark and its misfits.** It's proved that moving a curve changes no village's mark or misfits, and that a finding is only lost by giving another, starting over or going on to the next round. A change to the curves sets just the settings that it names, Undo replaces only the curves that it's told it may, and no step touches another village or another round. The compiler checks that the page only writes to storage in `save` and `open`, in casebook.stet. That `save` uses the newest saved work, that each control sends the right step, that Undo stays on offer and knows which curves its own tab set, and that the work survives a reload are only tested.
+**A finding keeps its mark and its misfits.** It's proved that neither moving a curve nor an interview changes any village's mark, or the figures in it, and that a finding is only lost by giving another, starting over or going on to the next round. A change to the curves sets just the settings that it names, Undo replaces only the curves that it's told it may, and no step touches another village or another round. The compiler checks that the page only writes to storage in `save` and `open`, in casebook.stet. That `save` uses the newest saved work, that each control sends the right step, that Undo stays on offer and knows which curves its own tab set, and that the work survives a reload are only tested.
+
+**Each person asked is counted exactly once in every row.** It's proved that nobody is asked twice, that no more than 30 are asked, and that a well neighbor isn't in the notebook. Each count in a row is just the people who were asked and belong there, and the counts add up to the number asked. Anyone who is reported ill on or before a gathering's day is only "already ill" for it. It's also proved that someone who is noted as having caught it from the source never says no to it. That the right people are noted, how often others say yes or can't remember, that there's always a next neighbor, and the order of the rows are only tested.
+
+**The interviews never single out a row while another is within 6 points.** It's proved that, given the rows' points, each of the three sentences is chosen just when its table says, and that Unresolved names just the right rows. A row with too few answers, or whose sick say yes no more often than its well, is proved to have 0 points. Other rows' points are only tested, for every four counts that 30 people could give.
+
+**The interviews settle just the findings that they should.** It's proved that a finding is saved with a row's counts just when it names that row's gathering alone and the interviews point to it, and that it's then settled just when the tally supports that gathering and another. Otherwise the interviews leave its mark alone, and with nobody asked they settle nothing. Only asking, Start over, Undo and the next round change who has been asked. That the page passes on the interviews that are on its screen is only tested.
 
 It's also proved that a dragged curve stays within its lane, and that the part that's held goes where it's pulled if there's room.
 
 ## What's only tested
 
-The waves, their size and the misfit are compared with slow models and with sums done by hand. Other tests check that each village's notebook becomes the right tally and supports its lesson, and that the map of timings has its best squares in the right places. A practice village is checked at run time as it's made, and a draft whose tally points away from the truth is drawn again. That comes out the same for everyone.
+The waves, their size and the misfit are compared with slow models and with sums done by hand. Other tests check that each village's notebook becomes the right tally and supports its lesson, and that the map of timings has its best squares in the right places. A checksum tests that the notebooks, misfits and rankings of the five villages and the first 200 rounds are as they were before there were interviews. A practice village is checked at run time as it's made, and a draft whose tally points away from the truth is drawn again. That comes out the same for everyone.
 
-Nothing that the page draws is proved. Page tests read back its figures, lists and drawings, and try dragging, interrupted touches, the keys, half-filled forms, two tabs, a tab that slept through another's saves, damaged or full storage, a phone's screen, a crowded calendar at six widths, the counts from 360 pixels up, and the arrow's label on every day.
+Nothing that the page draws is proved. Page tests read back its figures, lists and drawings, and try dragging, interrupted touches, the keys, half-filled forms, two tabs, a tab that slept through another's saves, damaged or full storage, a phone's screen, a crowded calendar at six widths, the counts and the interviews from 360 pixels up, and the arrow's label on every day.
 
 ## The code
 

@@ -113,3 +113,13 @@ test "asking in the opposite order gives the same rows" {
 
   expect compare(village, backward) == compare(village, the_usual_30(village))
 }
+
+// This is README.md's example.
+test "chance can point to an innocent gathering" {
+  village = Place.practice.village(round: 735)
+  var asked = Asked()
+  for person in first_fifteen(village) { asked = asked.after(:in_notebook(person), village) }
+  for _ in 0..12 { asked = asked.after(:next_neighbor, village) }
+  expect pointed_to(village, asked) == "Football final"
+  expect village.source()?.name != "Football final"
+}
