@@ -112,7 +112,7 @@ The suspects are just those marked Best fit or Unresolved, and a gathering that 
 
 **A finding keeps its mark and its misfits.** It's proved that neither moving a curve nor an interview changes any village's mark, or the figures in it, and that a finding is only lost by giving another, starting over or going on to the next round. A change to the curves sets just the settings that it names, Undo replaces only the curves that it's told it may, and no step touches another village or another round. The compiler checks that the page only writes to storage in `save` and `open`, in casebook.stet. That `save` uses the newest saved work, that each control sends the right step, that Undo stays on offer and knows which curves its own tab set, and that the work survives a reload are only tested.
 
-**Each person asked is counted exactly once in every row.** It's proved that nobody is asked twice, that no more than 30 are asked, and that a well neighbor isn't in the notebook. Each count in a row is just the people who were asked and belong there, and the counts add up to the number asked. Anyone who is reported ill on or before a gathering's day is only "already ill" for it. It's also proved that someone who is noted as having caught it from the source never says no to it. That the right people are noted, how often others say yes or can't remember, that there's always a next neighbor, and the order of the rows are only tested.
+**Each person asked is counted exactly once in every row.** It's proved that nobody is asked twice, that no more than 30 are asked, and that a well neighbor isn't in the notebook. Each count in a row is just the people who were asked and belong there, and the counts add up to the number asked. Anyone who is reported ill on or before a gathering's day is only "already ill" for it. It's also proved that someone who is noted as having caught it from the source never says no to it. That the right people and the right source are noted, how often others say yes or can't remember, that there's always a next neighbor, and the order of the rows are only tested.
 
 **The interviews never single out a row while another is within 6 points.** It's proved that, given the rows' points, each of the three sentences is chosen just when its table says, and that Unresolved names just the right rows. A row with too few answers, or whose sick say yes no more often than its well, is proved to have 0 points. Other rows' points are only tested, for every four counts that 30 people could give.
 
@@ -130,4 +130,4 @@ Nothing that the page draws is proved. Page tests read back its figures, lists a
 
 In site/src, rules/ has the rules and their claims, casebook.stet has the state and saves it, and views/ has what's drawn.
 
-The page uses Stet's look, icons, tabs, dialog, toasts, tooltips, list keys and data table. It leaves out two parts that might have fitted. widgets/range_slider has two thumbs, where a curve has three and also slides as a whole. extra/undo keeps a history, and the only Undo here is for Start over. The ranking is a list of buttons and not a data table, since its order is the answer and mustn't be re-sorted.
+The page uses Stet's look, icons, tabs, dialog, toasts, tooltips, list keys and data table. It leaves out three parts that might have fitted. widgets/range_slider has two thumbs, where a curve has three and also slides as a whole. extra/undo keeps a history, and the only Undo here is for Start over. widgets/combobox is for picking by typing, and Read again has at most 30 names, so it's a plain select, which a phone opens without a keyboard. The ranking is a list of buttons and not a data table, since its order is the answer and mustn't be re-sorted.
