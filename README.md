@@ -8,7 +8,7 @@ A page on which village health volunteers can practice reading an outbreak. It g
 4. **Ask** up to 30 people, sick and well, where they went and what they drank.
 5. **Give your finding,** and hear what really happened.
 
-Five villages teach one thing each, and Practice makes up as many more as you like. Below the curves are a map of every other timing that would fit, and the notebook behind the tally. If your incubation's shape can't be slid to the clinic's row of the map, the map says why and what to do. Where the ranking is below the curves, as on a phone, its sentence is repeated above the chart. Your work stays in your browser. This is for teaching, and not for diagnosis.
+Five villages teach one thing each, and Practice makes up as many more as you like. A note above the chart says whether the outbreak can be called over. Below the curves are a map of every other timing that would fit, and the notebook behind the tally. If your incubation's shape can't be slid to the clinic's row of the map, the map says why and what to do. Where the ranking is below the curves, as on a phone, its sentence is repeated above the chart. Your work stays in your browser. This is for teaching, and not for diagnosis.
 
 A class shares practice rounds by number, so none is skipped or made again for teaching little. Of the first 1,000, five have fewer than 12 cases, 37 open on a close fit, and in five the true curves aren't a close fit.
 
@@ -32,6 +32,19 @@ These were decided here, and no epidemiologist has reviewed them. The owner has 
 - **Which cases are unexplained?** Those beyond two standard deviations above what a day expects, rounded to a whole person.
 - **What is a sound finding?** One that names what the tally supports, given the true incubation and spread. A lucky guess at the true source isn't enough.
 
+## Is it over?
+
+**A question for the owner: does a missing day start the wait again?** Here it does. The request didn't mention missing days, but the brief keeps them distinct from days with no cases, and someone may have fallen ill on one. So the days in a row stop at a missing day, and the note names it. In practice round 39, the latest case fell ill on Sat 20 March and Norovirus needs 4 days, but nobody counted on Thu 25 March. That leaves 3 days, and "Keep watching for 1 more day".
+
+Today is the end of Sun 28 March. The wait is twice the longest incubation of the illness that the clinic suspects: once for anyone who has caught it to fall ill, and again in case an illness went unnoticed and was passed on. The note gives the day on which the latest case fell ill, the days in a row up to today that were counted and had no new case, and how many are needed.
+
+| The note says | When |
+|-|-|
+| It can be called over | There have been at least as many days as are needed. |
+| Keep watching for … more days | Any other time. It gives the days still needed if nobody else falls ill. |
+
+Any case starts the wait again, whether or not the curves explain it. A second report of the same person isn't a new case. Curves, interviews and findings play no part, and nothing is saved.
+
 ## Interviews
 
 Each village and practice round allows 30. Ask anyone in the notebook, or the next well neighbor, whose name isn't in it. Nobody is asked twice, and reading someone's answers again is free. With the keys, Tab stops at one of the notebook's buttons, and the up and down arrows go to the others.
@@ -46,7 +59,7 @@ Each village and practice round allows 30. Ask anyone in the notebook, or the ne
 | The interviews point to … | One has, and it leads every other by more than 6. |
 | Unresolved | Any other time. It names the top row, and all within 6 of it. |
 
-**A finding that isn't sound** is told **"The interviews settle it"**, and gets its tick, if it names just the gathering that the interviews on its screen point to, and the tally supports that one among others. Its debrief gives that row's yes and no counts as they were, and no misfits. Later interviews change no mark.
+**A finding that isn't sound** is told **"The interviews settle it"**, and gets its tick, if it names just the gathering that the interviews on its screen point to, and the tally supports that one among others. Its debrief gives that row's yes and no counts as they were, and no misfits. In Two Bridges it leaves out the advice to ask the sick and the well, which every other headline keeps. Later interviews change no mark.
 
 **The rule's limit.** Chance can point to an innocent gathering. If the tally supports that one too, naming it earns the tick. It's rare, but does happen: in practice round 735, the first 15 people and 12 well neighbors point to the Football final. In the first 1,000 rounds, the first 15 people and 15 neighbors point to the true source in 883, and to nothing in the rest.
 
