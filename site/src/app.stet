@@ -12,6 +12,7 @@ import ./views/notebook { Notebook }
 import ./views/suspects { SuspectsPanel }
 import ./views/timeline { Timeline }
 import ./views/tradeoff_map { TradeoffMap }
+import ./views/watch_note { WatchNote }
 
 // No handler can save the volunteer's work except by a Step, whose rules are proved in work.stet.
 claim never uses Storage.set except [casebook.save, casebook.open]
@@ -26,6 +27,7 @@ view Page() {
     }
     <tabs.Panel id="villages" class="desk">
       <Briefing/>
+      <WatchNote/>
       <div class="curves" key={casebook.place}>
         <Timeline/>
         <div class="delays"><IncubationPanel/><SpreadPanel/></div>

@@ -4,6 +4,11 @@
   border-bottom: 1.5px solid var(--input);
 }
 
+/* The chart makes room for the note above it, so that the curves stay on the first screen. */
+@media (min-width: 64rem) {
+  .chart { height: clamp(11rem, 100dvh - 43rem, 22rem) }
+}
+
 .days { display: flex; height: 100%; margin: 0; padding: 0; list-style: none }
 
 .days li {

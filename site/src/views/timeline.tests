@@ -64,7 +64,8 @@ test "the names of gatherings that are two days apart aren't printed over each o
 fn expect_a_legible_calendar(tab: BrowserTab, gatherings: [Gathering]) {
   for width in [320, 360, 600, 860, 1024, 1280] {
     tab.resize(width, 800)
-    (panel, days) = (tab.bounding_boxes(css(".panel"))[0], tab.bounding_boxes(css(".days li")))
+    (panel, days) =
+      (tab.bounding_box(css(".panel:has(.chart)")), tab.bounding_boxes(css(".days li")))
     (pins, names) = (tab.bounding_boxes(css(".pin")), tab.bounding_boxes(css(".pin span")))
     for i, gathering in gatherings {
       day = days[gathering.day]
@@ -137,8 +138,10 @@ test "all of the arrow's label shows on a phone, with the exposure at the calend
   tab.resize(each(360, 390), 740)
   tab.press_in("Exposure: whole curve", "end")
   expect tab.is_visible("People caught it from 25 to 28 March.")
-  (panel, label) =
-    (tab.bounding_boxes(css(".panel"))[0], tab.bounding_box(css(".arrow span", text: "+5 days")))
+  (panel, label) = (
+    tab.bounding_box(css(".panel:has(.chart)")),
+    tab.bounding_box(css(".arrow span", text: "+5 days")),
+  )
   expect label.x + label.width <= panel.x + panel.width
 }
 
