@@ -128,7 +128,8 @@ fn two_bridges() -> Village {
     truth,
     happened: "The juice at the bridge feast was mixed with river water, but this tally could "
       + "never have shown that. With few cases and a long incubation, two days side by side fit "
-      + "alike. The next step is to ask the sick and the well which one they went to.",
+      + "alike.",
+    next_step: "The next step is to ask the sick and the well which one they went to.",
   }
 }
 

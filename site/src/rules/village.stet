@@ -15,8 +15,9 @@ pub table Illness | label: Str        | incubation: Delay {
   cryptosporidium | "Cryptosporidium" | Curve(2, 7, 10)
 }
 
-// `happened` is what really happened, and what there is to learn from it. `interview_seed`
-// decides who the well neighbors are, and what everyone answers.
+// `happened` is what really happened, and what there is to learn from it. `next_step` is advice to
+// follow that, unless the interviews have settled it. `interview_seed` decides who the well
+// neighbors are, and what everyone answers.
 pub data Village {
   story: Text,
   illness: Illness,
@@ -25,6 +26,7 @@ pub data Village {
   reports: List<Report>,
   truth: Theory,
   happened: Text,
+  next_step: Text? = none,
   interview_seed: Int,
 }
 

@@ -111,7 +111,10 @@ view Debrief(mark: Mark, on.reconsider, on.close) {
       }
       else => {}
     }
-    <p class="happened">{@village.happened}</p>
+    <p class="happened">
+      {@village.happened}
+      if @village.next_step is some(advice) and mark is not :settled(_) { " {advice}" }
+    </p>
     <footer class="row">
       <button class="ghost" on.click={on.reconsider()}>"Change my finding"</button>
       <button on.click={show_truth()}>"Show the true curves"</button>

@@ -397,6 +397,43 @@ test "the interviews settle Two Bridges for the Bridge feast alone, once it's gi
   expect debrief(tab) == ["A sound finding", both_suspects, both_suspects]
 }
 
+const juice =
+  "The juice at the bridge feast was mixed with river water, but this tally could never "
+    + "have shown that. With few cases and a long incubation, two days side by side fit alike."
+
+const next_step = "The next step is to ask the sick and the well which one they went to."
+
+fn story(tab: BrowserTab) -> List<Text> { tab.texts(css("dialog h2, .happened")) }
+
+test "Two Bridges' debrief says to ask the sick and the well, unless the interviews settle it" {
+  set_time_limit(120s)
+  tab = open_village("Two Bridges")
+  ask_the_usual_30(tab)
+  give_finding(tab, [bridge_feast])
+  expect story(tab) == ["The interviews settle it", juice]
+  expect not tab.texts(css("dialog")).join(" ").lower_ascii().contains("ask")
+
+  in_full = "{juice} {next_step}"
+  change_finding(tab, [saturday_market, bridge_feast])
+  expect story(tab) == ["A sound finding", in_full]
+  change_finding(tab, [saturday_market])
+  expect story(tab) == ["Surer than the tally allows", in_full]
+  change_finding(tab, [saturday_market, bridge_feast, "Council on Thu 18 March"])
+  expect story(tab) == ["The tally can narrow it down further", in_full]
+  change_finding(tab, ["None of them"])
+  expect story(tab) == ["The tally points elsewhere", in_full]
+}
+
+test "Two Bridges' debrief keeps its next step when the tally can't tell" {
+  tab = open_blank_tab()
+  work = `{"named":[5],"misfits":{"named":20,"truth":20}}`
+  tab.store(:local, "casebook", `{"work":[["two_bridges",` + work + `]]}`)
+  tab.visit("/")
+  tab.click("Two Bridges")
+  tab.click("See what happened")
+  expect story(tab) == ["The tally can't tell these apart", "{juice} {next_step}"]
+}
+
 test "a settled finding keeps its counts through more interviews, an Undo and a reload" {
   set_time_limit(120s)
   tab = open_village("Two Bridges")
