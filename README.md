@@ -34,7 +34,7 @@ These were decided here, and no epidemiologist has reviewed them. The owner has 
 
 ## Is it over?
 
-**A question for the owner: does a missing day start the wait again?** Here it does. The request didn't mention missing days, but the brief keeps them distinct from days with no cases, and someone may have fallen ill on one. So the days in a row stop at a missing day, and the note names it. In practice round 39, the latest case fell ill on Sat 20 March and Norovirus needs 4 days, but nobody counted on Thu 25 March. That leaves 3 days, and "Keep watching for 1 more day".
+**A question for the owner: does a missing day start the wait again?** Here it does. The request didn't mention missing days, but the brief keeps them distinct from days with no cases, and someone may have fallen ill on one. So the days in a row stop at a missing day, and the note names it. In practice round 39, the latest case fell ill on Sat 20 March and Norovirus needs 4 days, but nobody counted on Thu 25 March. That leaves 3 days, and "Keep watching for 1 more day". None of the five villages is affected. Of the first 1,000 rounds, 166 have a missing day after their latest case, and 41 of those would otherwise be called over.
 
 Today is the end of Sun 28 March. The wait is twice the longest incubation of the illness that the clinic suspects: once for anyone who has caught it to fall ill, and again in case an illness went unnoticed and was passed on. The note gives the day on which the latest case fell ill, the days in a row up to today that were counted and had no new case, and how many are needed.
 
@@ -131,13 +131,15 @@ The suspects are just those marked Best fit or Unresolved, and a gathering that 
 
 **The interviews settle just the findings that they should.** It's proved that a finding is saved with a row's counts just when it names that row's gathering alone and the interviews point to it, and that it's then settled just when the tally supports that gathering and another. Otherwise the interviews leave its mark alone, and with nobody asked they settle nothing. Only asking, Start over, Undo and the next round change who has been asked. That the page passes on the interviews that are on its screen is only tested.
 
+**An outbreak is called over just when its full wait has passed.** It's proved, for any tally and illness, that the wait is twice the longest incubation, and that it's over just when each day of the wait, ending with today, was counted and had no new case. So it's never over while anyone fell ill, or a day is missing, within the wait. The latest case's day, the days in a row, the missing day that's named and the days still needed are proved too. That the note is given the clinic's illness, and the words that it shows, are only tested.
+
 It's also proved that a dragged curve stays within its lane, and that the part that's held goes where it's pulled if there's room.
 
 ## What's only tested
 
-The waves, their size and the misfit are compared with slow models and with sums done by hand. Other tests check that each village's notebook becomes the right tally and supports its lesson, and that the map of timings has its best squares in the right places. A checksum tests that the notebooks, misfits and rankings of the five villages and the first 200 rounds are as they were before there were interviews. A practice village is checked at run time as it's made, and a draft whose tally points away from the truth is drawn again. That comes out the same for everyone.
+The waves, their size and the misfit are compared with slow models and with sums done by hand, and the days with no new case with a count made straight from the notebook. Other tests check that each village's notebook becomes the right tally and supports its lesson, and that the map of timings has its best squares in the right places. A checksum tests that the notebooks, misfits and rankings of the five villages and the first 200 rounds are as they were before there were interviews. A practice village is checked at run time as it's made, and a draft whose tally points away from the truth is drawn again. That comes out the same for everyone.
 
-Nothing that the page draws is proved. Page tests read back its figures, lists and drawings, and try dragging, interrupted touches, the keys, half-filled forms, two tabs, a tab that slept through another's saves, damaged or full storage, a phone's screen, a crowded calendar at six widths, the counts and the interviews from 360 pixels up, and the arrow's label on every day.
+Nothing that the page draws is proved. Page tests read back its figures, lists and drawings, and try dragging, interrupted touches, the keys, half-filled forms, two tabs, a tab that slept through another's saves, damaged or full storage, a phone's screen, a crowded calendar at six widths, the counts, the interviews and "Is it over?" from 360 pixels up, and the arrow's label on every day.
 
 ## The code
 
