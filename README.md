@@ -97,17 +97,29 @@ If the saved work can't be read, the page says so as it opens, and the villages 
 
 ## The rules, and what's proved
 
-The proofs are about the files in rules/, for any tally and curves. They cover the calls that return, and don't rule out a panic.
+The proofs are about the files in rules/, for any tally and curves, and don't rule out a panic. They all share one gap: it's only tested that the page gives each rule the right things, such as the village's reports, its missing days and the clinic's illness, and that it shows the answer correctly.
 
-**Each reported case is counted on exactly one day.** It's proved that everyone who is reported is counted on the earliest day given for them, that nobody else is, and that the days add up to the number of people. Each day's cases, and the total, are split between explained and unexplained, with none lost.
+**Each reported case is counted on exactly one day.** It's proved that everyone who is reported is counted on the earliest day given for them, that nobody else is, and that the days add up to the number of people. Every case is either explained or unexplained.
 
-**Missing days are distinct from days with no cases.** It's proved that a day is missing just when its round was skipped and nobody is counted on it. The wave's size, the total misfit and the ranking's limit for a close fit are worked out from all of the counted days and no others, so two theories that expect the same share of their cases on each counted day get the same size. But the size stops at twice the tally, so a wave that falls mostly on missing days can be left too low for the counted ones, which raises its misfit. A day with no cases costs at least two points for each case that was expected. That the size is the likeliest one, and what a day with cases costs, are only tested.
+**Missing days are distinct from days with no cases.** It's proved that:
+
+- A day is missing just when nobody went round the houses that day, and nobody is known to have fallen ill on it.
+- The wave's size, the misfit and the limit for a close fit come from all of the counted days, and no others.
+- A day with no cases adds at least two points of misfit for each case that was expected.
+
+That the size is the likeliest one, and what a day with cases adds, are only tested. The size stops at twice the tally, so a wave that falls mostly on missing days can be left too low, which raises its misfit.
 
 **A gathering never explains illness that began before it.** It's proved that no case is expected or explained on or before the first day of exposure, with or without household spread, and that the ranking never credits a gathering with more cases than began after it. "Already ill by that day" is just the people whose illness began on or before it.
 
-**A gathering explains the cases that it should.** It's proved that each is tried as a one-day exposure with your incubation and spread, and is credited with each day's cases up to two standard deviations above what that day expects. No case is unexplained on a day that has no more than were expected. The first wave is proved to be zero before the shortest incubation and after the longest, but the heights of the waves are only tested.
+**A gathering explains the cases that it should.** It's proved that:
 
-**Candidates with similar fits are unresolved.** It's proved, of the ranking that the page calls for, that every gathering is listed once, in order of misfit. Its rivals are those within 6 points of it. A suspect names them all, and any other gathering names just those that are suspects, or where both explain some cases. Each badge is given just when this table says, reading from the top.
+- Each gathering is tried as a one-day exposure, with your incubation and spread.
+- It's credited with each day's cases, up to two standard deviations above what that day expects. So no case is unexplained on a day that has no more than were expected.
+- The first wave expects nobody before the shortest incubation, or after the longest.
+
+How many cases the waves expect on the other days is only tested.
+
+**Candidates with similar fits are unresolved.** A gathering's *rivals* are those within 6 points of it, and the *suspects* are those marked Best fit or Unresolved. It's proved that every gathering is listed once, in order of misfit, with the badge from the first row of this table that applies.
 
 | Badge | When |
 |-|-|
@@ -117,23 +129,51 @@ The proofs are about the files in rules/, for any tally and curves. They cover t
 | Less likely | Its fit is close, but another is more than 6 points better. |
 | Poor fit | Any other. |
 
-The suspects are just those marked Best fit or Unresolved, and a gathering that explains some cases is never let off while a worse fit is suspected. The sentence above the ranking only announces a gathering that beats every other by more than 6 points.
+It's also proved that:
 
-**A finding gets the mark that it should.** It's proved that a finding is marked against the suspects under the true incubation and spread. It's sound just when it names the same gatherings. Unless the interviews or the three conditions lift it, it's "Surer than the tally allows" just when it names some of them, but not all, and no others, and "The tally can narrow it down further" just when there's at least one, and it names them all and another.
+- A suspect names all of its rivals. Any other gathering names a rival just when that one is a suspect, or both explain some cases.
+- A gathering that explains some cases is never let off while a worse fit is suspected.
+- The sentence above the ranking only says "fits best" of a gathering that beats every other by more than 6 points.
 
-**A finding that meets the three conditions always gets the tick.** That's proved of the mark, for any village and curves, and for "None of them" too. It's also proved that a finding is saved with its two misfits just when it meets the first two conditions, that they're its own and the true curves', that it's told that the tally can't tell only if it meets the third too, and that otherwise the misfits leave its headline as it is. The debrief's words, and that the page draws the tick, are only tested.
+**A finding gets the mark that it should.** The tally *supports* the gatherings that would be suspects with the true incubation and spread. It's proved that a finding gets the first of these marks that applies, and that just the first three earn the tick.
 
-**A finding keeps its mark and its misfits.** It's proved that neither moving a curve nor an interview changes any village's mark, or the figures in it, and that a finding is only lost by giving another, starting over or going on to the next round. A change to the curves sets just the settings that it names, Undo replaces only the curves that it's told it may, and no step touches another village or another round. The compiler checks that the page only writes to storage in `save` and `open`, in casebook.stet. That `save` uses the newest saved work, that each control sends the right step, that Undo stays on offer and knows which curves its own tab set, and that the work survives a reload are only tested.
+| Mark | When the finding |
+|-|-|
+| A sound finding | Names just the gatherings that the tally supports. |
+| The interviews settle it | Names just the one that the interviews point to, and the tally supports it and another. |
+| The tally can't tell these apart | Meets the three conditions under "When the tally can't tell". |
+| Surer than the tally allows | Names some that the tally supports, but not all, and no others. |
+| The tally can narrow it down further | Names all that the tally supports, of which there's at least one, and another too. |
+| The tally points elsewhere | Does anything else. |
 
-**Each person asked is counted exactly once in every row.** It's proved that nobody is asked twice, that no more than 30 are asked, and that a well neighbor isn't in the notebook. Each count in a row is just the people who were asked and belong there, and the counts add up to the number asked. Anyone who is reported ill on or before a gathering's day is only "already ill" for it. It's also proved that someone who is noted as having caught it from the source never says no to it. That the right people and the right source are noted, how often others say yes or can't remember, that there's always a next neighbor, and the order of the rows are only tested.
+So a finding that meets the three conditions always gets the tick, even "None of them", and asking people never costs a tick. It's also proved that the two misfits saved with a finding are its own and the true curves', and are saved just when it meets the first two conditions.
 
-**The interviews never single out a row while another is within 6 points.** It's proved that, given the rows' points, each of the three sentences is chosen just when its table says, and that Unresolved names just the right rows. A row with too few answers, or whose sick say yes no more often than its well, is proved to have 0 points. Other rows' points are only tested, for every four counts that 30 people could give.
+**A finding keeps its mark and its misfits.** It's proved that:
 
-**The interviews settle just the findings that they should.** It's proved that a finding is saved with a row's counts just when it names that row's gathering alone and the interviews point to it, and that it's then settled just when the tally supports that gathering and another. Otherwise the interviews leave its mark alone, and with nobody asked they settle nothing. Only asking, Start over, Undo and the next round change who has been asked. That the page passes on the interviews that are on its screen is only tested.
+- Moving a curve or asking someone never changes a mark, or the figures in it.
+- A finding is only lost by giving another, starting over or going on to the next round.
+- A change to one of the curves' settings leaves the others alone, and nothing that's done in one village or round touches another.
 
-**An outbreak is called over just when its full wait has passed.** It's proved, for any tally and illness, that the wait is twice the longest incubation, and that it's over just when each day of the wait, ending with today, was counted and had no new case. So it's never over while anyone fell ill, or a day is missing, within the wait. The latest case's day, the days in a row, the missing day that's named and the days still needed are proved too. That the note is given the clinic's illness, and the words that it shows, are only tested.
+The compiler checks that the page only writes to storage in `save` and `open`, in casebook.stet. That each step is taken on the newest saved work, and that the work survives a reload, are only tested.
 
-It's also proved that a dragged curve stays within its lane, and that the part that's held goes where it's pulled if there's room.
+**It isn't proved that Undo brings back all that was cleared.** What's proved is that it brings back the finding if there's none in its place, and brings back the curves and the interviews unless it takes the present ones to be newer. Telling which work is newer is only tested, and goes wrong if several fresh starts in one village are undone oldest first (REVIEWS.md, bugs 1 and 3).
+
+**Each person asked is counted exactly once in every row.** It's proved that:
+
+- A village holds at most 30 interviews, with nobody twice, and only asking, Start over, Undo and the next round change them.
+- A well neighbor is never in the notebook.
+- Each count in a row is just the people who were asked and belong there, and the counts add up to the number asked. Anyone who is reported ill on or before a gathering's day is only "already ill" for it.
+- Someone who is noted as having caught it from the source never says no to it.
+
+That the right people and the right source are noted, how often others say yes or can't remember, that there's always a next neighbor, and the order of the rows are only tested.
+
+**The interviews never single out a row while another is within 6 points.** It's proved that, given the rows' points, the sentence above them follows the table under "Interviews", and that Unresolved names just the right rows. It's also proved that four counts give 0 points if there are too few answers, or if the sick say yes no more often than the well.
+
+The rest of the way from a row to its points is only tested: that the right four counts are taken from it, for its points and for the debrief, and what any other counts score. That last test tries every four counts that 30 people could give.
+
+**An outbreak is called over just when its full wait has passed.** It's proved that the wait is twice the illness's longest incubation, and that it's over just when each day of the wait, ending with today, was counted and had no new case. The note's figures are proved too: the latest case's day, the days in a row, the missing day that's named and the days still needed.
+
+**A dragged curve stays within its lane.** That's proved, and so is that the part that's held goes where it's pulled, if there's room.
 
 ## What's only tested
 
