@@ -45,3 +45,41 @@ README.md names or implies each of these, so they aren't counted as bugs.
 - Double clicks and double taps on Ask, Give your finding and Tell them, from 360 to 1440 pixels wide.
 
 Frozen tabs, saves within milliseconds of each other, screen readers and other browsers weren't tried.
+
+## 9 January 2027, a second review, of 32e29ae
+
+This looked where the first review didn't. Two more bugs were found, and the program wasn't changed. Each was seen on the built page, in Chromium. The code is as it was for the first review, so its three bugs are still open.
+
+### Bugs, worst first
+
+**4. A double click on Undo brings the work back, and then overwrites part of it.**
+
+- Input: in a window of 1366 by 768, open Kiln Hill, click the Naming feast on the calendar, pick Shigella from the handbook, and switch on household spread. Scroll just far enough to press Start over, and double-click the toast's Undo.
+- Right answer: the work as it was, which is what one click gives. Housemates fall ill "3 to 8 days (usually 5)" later, the misfit is 31, and "Naming feast fits best". README.md says that Undo "brings back what it cleared".
+- It did: "9 to 14 days (usually 11)", a misfit of 121, and "No gathering fits". That's saved, with no notice and no Undo.
+- It's like bug 2, but outside the debrief, and takes just one Start over. It also happened at 1280 by 720 and 1536 by 730, but not at 1440 by 900 or 1920 by 1080, or by touch.
+- Keep looking does the like. At 1920 by 1080, double-click it in Stony Field's finding form, and the exposure moves from 15–18 March to 22–25 March.
+
+**5. In high-contrast mode, unexplained cases aren't highlighted, and the map is blank.**
+
+- Input: turn on forced colors, as Windows' contrast themes do. Here that was Chromium's emulation of `forced-colors: active`, in light and in dark. Open Reed Crossing, and click the Cattle market.
+- Right answer: the 5 unexplained cases look different from the other 17, since SPEC.md says that the page "highlights unexplained cases". The curves' dots and the map can be seen.
+- It did: all 22 blocks are the same empty outline, and the legend's three swatches are blank. Missing days lose their hatching, and the counts and "?" are thickened into blots. The curves have no dots to drag, the map shows no fits, and the chosen gathering's name in the ranking is almost the color of its background.
+
+### For the owner to decide
+
+- **A debrief can tell of household spread that nobody has had.** Practice round 10 says that it "then spread within households". But the wedding's first cases are on 22 March and housemates take at least 8 days, so none has fallen ill by today, 28 March. Someone who rightly saw no second wave is told that there was spread. Rounds 53 and 112 have no such case either.
+- **On a phone, Next village and Show the true curves leave you down at the ranking.** At 390 by 800, the chart is more than half a screen above what's showing, and the new village's story is more than a whole one.
+- **Two saves at once can lose one,** as README.md says, even in different villages. An interview was lost without a notice in 8 of 8 tries at the same moment, in 1 of 8 at 5 ms apart, and in none at 20 ms. One person is unlikely to manage that.
+- **A browser that's killed can lose the latest work.** A finding given a second earlier was gone, with no notice. Stet's storage says that this can undo a minute of saves, but README.md doesn't. An ordinary close kept it.
+
+### What else was tried, and held
+
+- 720 random steps in two tabs, by mouse, keys and touch. After each, a tab's text, drawings and controls were the same as those of a freshly opened one.
+- A tab that Chromium had really frozen, and one brought back by Back, both caught up. With storage blocked, the page says so, and findings, interviews and Undo still work.
+- In the first 1,000 rounds, with the clinic's incubation or the opening one, and spread on or off, "No gathering fits" never stood above a close fit that explains someone.
+- Dragging each dot of a one-day exposure by finger from 320 pixels up, a right click during a drag, the debrief on a phone held sideways, and odd searches of the notebook.
+- Dark mode, and German, Arabic and Hindi number settings. The page's buttons, sliders and lists to pick from all have names for a screen reader.
+- With the processor slowed six times and a finding in every village, a step of a curve took about a tenth of a second.
+
+A real screen reader, Windows itself and other browsers weren't tried.
