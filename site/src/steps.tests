@@ -68,3 +68,13 @@ pub fn ask_the_usual_30(tab: BrowserTab) {
 
   ask_neighbors(tab, 15)
 }
+
+pub fn tell(tab: BrowserTab, choices: [Str]) {
+  for choice in choices { tab.click(choice) }
+  tab.click("Tell them")
+}
+
+pub fn give_finding(tab: BrowserTab, choices: [Str]) {
+  tab.click("Give your finding")
+  tell(tab, choices)
+}

@@ -1,17 +1,7 @@
 import test_tabs { BrowserTab, css, open_blank_tab, open_tab }
-import ../steps { ask_neighbors, ask_the_usual_30, open_round, open_village, set_exposure }
+import ../steps { ask_neighbors, ask_the_usual_30, give_finding, open_round, open_village, set_exposure, tell }
 
 with test_tabs
-
-fn tell(tab: BrowserTab, choices: [Str]) {
-  for choice in choices { tab.click(choice) }
-  tab.click("Tell them")
-}
-
-fn give_finding(tab: BrowserTab, choices: [Str]) {
-  tab.click("Give your finding")
-  tell(tab, choices)
-}
 
 fn debrief(tab: BrowserTab) -> List<Text> { tab.texts(css("dialog h2, dialog dd")) }
 
