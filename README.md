@@ -16,6 +16,7 @@ It's written in Stet, whose pages are experimental. It has only been tried in Ch
 
     stet run --watch    # serves the page
     stet test           # runs the tests, some of them in Chromium
+    stet test --scripts # runs the scripts in test/ too
     stet prove          # proves the claims
     stet release        # writes the site to site/dist
 
@@ -90,6 +91,10 @@ Tabs share their work, but one that the browser has frozen can miss what another
 - Show the true curves and Next village have no Undo. The first replaces your curves for good, and in Practice the second replaces the whole round.
 
 A browser has no lock on its storage, so if two tabs save within a few milliseconds, one step can be lost.
+
+## Closing a dialog or a toast
+
+A double click that closes a dialog or a toast does just what one click does, whatever lies behind it. That goes for a click outside a dialog too. The browser says which clicks are double, and two taps are if they're within half a second and 40 pixels. Any other click or drag works at once.
 
 ## Damaged work
 
@@ -181,8 +186,10 @@ The waves, their size and the misfit are compared with slow models and with sums
 
 Nothing that the page draws is proved. Page tests read back its figures, lists and drawings, and try dragging, interrupted touches, the keys, half-filled forms, two tabs, a tab that slept through another's saves, damaged or full storage, a phone's screen, a crowded calendar at six widths, the counts, the interviews and "Is it over?" from 360 pixels up, and the arrow's label on every day.
 
+The scripts in test/ need Python, and drive Chromium where a page test can't. One lands the second half of a double click, and of a double tap, on each kind of control.
+
 ## The code
 
-In site/src, rules/ has the rules and their claims, casebook.stet has the state and saves it, and views/ has what's drawn.
+In site/src, rules/ has the rules and their claims, casebook.stet has the state and saves it, double_click.stet drops the rest of a double click that closed something, and views/ has what's drawn.
 
 The page uses Stet's look, icons, tabs, dialog, toasts, tooltips, list keys and data table. It leaves out three parts that might have fitted. widgets/range_slider has two thumbs, where a curve has three and also slides as a whole. extra/undo keeps a history, and the only Undo here is for Start over. widgets/combobox is for picking by typing, and Read again has at most 30 names, so it's a plain select, which a phone opens without a keyboard. The ranking is a list of buttons and not a data table, since its order is the answer and mustn't be re-sorted.

@@ -36,10 +36,10 @@ class Tab:
         self.server = http.server.ThreadingHTTPServer(("127.0.0.1", 0), handler)
         threading.Thread(target=self.server.serve_forever, daemon=True).start()
 
-        # Chromium listens on descriptors 3 and 4, and can't start its sandbox as root.
+        # Chromium listens on descriptors 3 and 4. It keeps its sandbox unless Stet's own tests don't.
         self.profile = tempfile.mkdtemp()
         flags = ["--headless", "--remote-debugging-pipe", f"--user-data-dir={self.profile}"]
-        flags += ["--no-sandbox"] if os.getuid() == 0 else []
+        flags += ["--no-sandbox"] if os.environ.get("STET_NO_BROWSER_SANDBOX") == "1" else []
         command = ["sh", "-c", 'exec "$@" 3<&0 4>&1 >/dev/null 2>&1', "sh", chromium, *flags]
         self.browser = subprocess.Popen(command, stdin=subprocess.PIPE, stdout=subprocess.PIPE)
         self.sent, self.unread, self.session = 0, b"", {}

@@ -1,8 +1,10 @@
+import browser
 import icons { Icon }
 import widgets/tabs
 import widgets/toasts
 import widgets/tooltips
 import ./casebook
+import ./double_click
 import ./rules/places { Place }
 import ./views/comparison { ComparisonPanel }
 import ./views/delays { IncubationPanel, SpreadPanel, delay_words }
@@ -18,7 +20,7 @@ import ./views/watch_note { WatchNote }
 claim never uses Storage.set except [casebook.save, casebook.open]
 
 view Page() {
-  <main>
+  <main on.mount={double_click.ignore_stray_presses(element)}>
     <Masthead/>
     if casebook.is_unreadable {
       <p class="alert warning" role="alert">

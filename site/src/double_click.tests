@@ -3,6 +3,7 @@ import ./steps { give_finding, open_round, open_village }
 
 with test_tabs
 
+const lane = css(".lane.exposure")
 const untouched = "People caught it from 15 to 18 March."
 
 test "a double click on Show the true curves shows them" {
@@ -40,10 +41,42 @@ test "a double click on Undo brings the work back as it was" {
   expect tab.texts(css(".verdict b")) == ["Naming feast fits best,"]
 }
 
-test "a double click on Keep looking leaves the curves alone" {
+// At this size the exposure's lane is behind the form's buttons.
+fn open_form_over_lane() -> BrowserTab {
   tab = open_village("Stony Field")
   tab.resize(1920, 1080)
   tab.click("Give your finding")
+  tab
+}
+
+test "a double click on Keep looking leaves the curves alone" {
+  tab = open_form_over_lane()
   tab.double_click("Keep looking")
   expect tab.count(css("dialog")) == 0 and tab.is_visible(untouched)
+}
+
+// The middle of a date's column, in pixels along the lane.
+fn x_of(tab: BrowserTab, date: F64) -> F64 { tab.bounding_box(lane).width * (date - 0.5) / 28.0 }
+
+test "a separate click or drag where the button was works at once" {
+  tab = open_form_over_lane()
+  button = tab.bounding_box("Keep looking")
+  y = button.y + button.height / 2.0 - tab.bounding_box(lane).y
+  if each(false, true) { tab.double_click("Keep looking") } else { tab.click("Keep looking") }
+  tab.point_at(lane, x_of(tab, 23.0), y)
+  tab.pointer_down()
+  is_drag = each(false, true)
+  if is_drag { tab.point_at(lane, x_of(tab, 13.0), y) }
+  tab.pointer_up()
+  expect tab.texts(css(".window b"))
+    == [if is_drag { "from 12 to 15 March" } else { "from 22 to 25 March" }]
+}
+
+test "a double click on a curve's lane still brings the peak there" {
+  tab = open_tab("/")
+  tab.click("Give your finding")
+  tab.click("Keep looking")
+  tab.point_at(lane, x_of(tab, 7.0), 45.0)
+  tab.double_click(lane)
+  expect tab.is_visible("People caught it from 6 to 9 March.")
 }

@@ -1,4 +1,5 @@
 // A curve that can be slid and reshaped, by a pointer or by the arrow keys.
+import ../double_click
 import ../rules/calendar { Day, day_name }
 import ../rules/curve { Curve, Grip }
 import ../rules/theory { Part }
@@ -28,7 +29,7 @@ pub view CurveEditor(part: Part, curve: Curve, on.change: Curve) {
 
   fn follow(event: PointerEvent) {
     held = @drag else return
-    if held.pointer != event.id { return }
+    if held.pointer != event.id or double_click.is_stray { return }
     days = (day_under(event) - held.anchor).round().to_int() else return
     on.change(held.original.dragged(held.grip, days, part.span))
   }

@@ -1,5 +1,7 @@
 import test_tabs { BrowserTab, css, open_blank_tab, open_tab }
-import ../steps { ask_neighbors, ask_the_usual_30, give_finding, open_round, open_village, set_exposure, tell }
+import ../steps {
+  ask_neighbors, ask_the_usual_30, give_finding, open_round, open_village, set_exposure, tell,
+}
 
 with test_tabs
 
