@@ -1,4 +1,5 @@
 """Drives the built page in Chromium, for what a page test can't ask of a browser."""
+import base64
 import functools
 import http.server
 import json
@@ -42,7 +43,7 @@ class Tab:
         flags += ["--no-sandbox"] if os.environ.get("STET_NO_BROWSER_SANDBOX") == "1" else []
         command = ["sh", "-c", 'exec "$@" 3<&0 4>&1 >/dev/null 2>&1', "sh", chromium, *flags]
         self.browser = subprocess.Popen(command, stdin=subprocess.PIPE, stdout=subprocess.PIPE)
-        self.sent, self.unread, self.session = 0, b"", {}
+        self.sent, self.unread, self.session = 0, bytearray(), {}
         target = self.send("Target.createTarget", url="about:blank")
         self.session = self.send("Target.attachToTarget", flatten=True, **target)
         return self
@@ -60,7 +61,7 @@ class Tab:
         self.browser.stdin.flush()
         while True:
             while b"\0" not in self.unread:
-                more = self.browser.stdout.read1()
+                more = self.browser.stdout.read1(1 << 20)
                 assert more, "Chromium has stopped"
                 self.unread += more
             text, self.unread = self.unread.split(b"\0", 1)
@@ -110,3 +111,29 @@ class Tab:
         for target in targets:
             self.each(target, "(it, index) => index == 0 && it.click()")
             self.settle()
+
+    def photograph(self):
+        """Takes a picture of the window, and has Chromium decode it."""
+        png = self.send("Page.captureScreenshot")["data"]
+        width, pixels = self.run("""(async () => {
+          const image = await createImageBitmap(new Blob([Uint8Array.fromBase64("%s")]))
+          const pen = new OffscreenCanvas(image.width, image.height).getContext("2d")
+          pen.drawImage(image, 0, 0)
+          const { data } = pen.getImageData(0, 0, image.width, image.height)
+          return [image.width, new Uint8Array(data).toBase64()]
+        })()""" % png)
+        return Picture(width, base64.b64decode(pixels))
+
+
+class Picture:
+    def __init__(self, width, pixels):
+        self.width, self.pixels = width, pixels
+
+    def colors(self, box):
+        """The red, green and blue of each pixel in a box, row by row."""
+        starts = (
+            4 * (y * self.width + x)
+            for y in range(round(box["top"]), round(box["bottom"]))
+            for x in range(round(box["left"]), round(box["right"]))
+        )
+        return [self.pixels[start:start + 3] for start in starts]
