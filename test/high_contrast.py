@@ -99,15 +99,42 @@ def check_two_bridges(tab, scheme):
     yield "the first wave's line is solid, and the one at home isn't", first > 0.9 and 0.2 < second < 0.8
 
 
+# Each piece of text or empty element, and then each shape of a drawing, since those lie over them.
+LAYERS = ["main :not(svg, svg *, :has(:not(svg, svg *)))", "main svg *"]
+
+
+def prominences(tab, layer):
+    """How far each element stands out from what's there without it."""
+    shown = tab.photograph()
+    tab.each(layer, "it => it.style.opacity = 0")
+    hidden = tab.photograph()
+    tab.each(layer, "it => it.style.opacity = ''")
+    boxes = [grown(box, 1) if box["width"] else box for box in tab.boxes(layer)]
+    pairs = (set(zip(shown.colors(box), hidden.colors(box))) for box in boxes)
+    return [max((contrast(*pair) for pair in pixels), default=1) for pixels in pairs]
+
+
+def check_nothing_fades(tab, scheme):
+    """Whatever is on the page stands out clearly, or else about as well as it usually does."""
+    for layer in LAYERS:
+        set_mode(tab, scheme, is_forced=False)
+        usual = prominences(tab, layer)
+        set_mode(tab, scheme, is_forced=True)
+        names = tab.each(layer, "it => [it.parentElement, it].map(part => [part.localName, ...part.classList].join('.')).join(' ')")
+        for name, before, now in zip(names, usual, prominences(tab, layer), strict=True):
+            yield f"{name} doesn't fade", now >= min(0.85 * before, FOR_MARKS)
+
+
 def main(tab):
     faults = []
     for open_village, check in [(open_reed_crossing, check_reed_crossing), (open_two_bridges, check_two_bridges)]:
         tab.open(1366, 2400)
         open_village(tab)
         for scheme in ["light", "dark"]:
-            faults += [f"{scheme}: expected that {rule}" for rule, holds in check(tab, scheme) if not holds]
+            results = [*check(tab, scheme), *check_nothing_fades(tab, scheme)]
+            faults += [f"{scheme}: expected that {rule}" for rule, holds in results if not holds]
 
-    return "\n".join(faults) or None
+    return "\n".join(dict.fromkeys(faults)) or None
 
 
 with Tab() as tab:
