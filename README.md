@@ -96,6 +96,10 @@ A browser has no lock on its storage, so if two tabs save within a few milliseco
 
 A double click that closes a dialog or a toast does just what one click does, whatever lies behind it. That goes for a click outside a dialog too. The browser says which clicks are double, and two taps are if they're within half a second and 40 pixels. Any other click or drag works at once.
 
+## High contrast
+
+With forced colors, light or dark, the text and outlines take the reader's colors, and the drawings keep their own. Explained cases are then hollow and unexplained ones solid, the wave at home is dotted, and the chosen gathering has a thick border.
+
 ## Damaged work
 
 If the saved work can't be read, the page says so as it opens, and the villages start afresh. The notice stays until new work is saved, and that save copies the damaged text to the key `casebook.unread`, or if that's taken, to `casebook.unread.2` and so on. Damage that leaves the text readable gets no notice: a field whose name is garbled reads as one that was never saved, and an interview whose person's name is garbled reads as a well neighbor's.
@@ -186,7 +190,7 @@ The waves, their size and the misfit are compared with slow models and with sums
 
 Nothing that the page draws is proved. Page tests read back its figures, lists and drawings, and try dragging, interrupted touches, the keys, half-filled forms, two tabs, a tab that slept through another's saves, damaged or full storage, a phone's screen, a crowded calendar at six widths, the counts, the interviews and "Is it over?" from 360 pixels up, and the arrow's label on every day.
 
-The scripts in test/ need Python, and drive Chromium where a page test can't. One lands the second half of a double click, and of a double tap, on each kind of control.
+The scripts in test/ need Python, and drive Chromium where a page test can't. One lands the second half of a double click, and of a double tap, on each kind of control. The other switches on forced colors, light and dark, and reads the pixels of Reed Crossing and Two Bridges at 1366 pixels wide. It checks the blocks, hatching, counts, dots, map, bars and legend, and that no text or shape fades. A phone's width and the debrief were only checked by eye. All of that is in Chromium's emulation, and Windows' own contrast themes haven't been tried.
 
 ## The code
 

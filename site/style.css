@@ -16,6 +16,18 @@
   --hatching: repeating-linear-gradient(135deg, #8886 0 1.5px, transparent 1.5px 6px);
 }
 
+/* High-contrast mode drops every fill, so each drawing's sheet says what it keeps. These are for
+   those parts, which then match the colors that the reader has chosen. */
+@media (forced-colors: active) {
+  :root {
+    --card: Canvas;
+    --foreground: CanvasText;
+    --muted-foreground: CanvasText;
+    --ring: Highlight;
+    --hatching: repeating-linear-gradient(135deg, CanvasText 0 1px, transparent 1px 6px);
+  }
+}
+
 body { background: var(--paper) }
 h1, h2, h3, p { margin: 0 }
 h2 { font-family: var(--font-heading); letter-spacing: 0 }

@@ -25,3 +25,7 @@ small { color: var(--muted-foreground); font-size: 0.74rem; font-weight: 400 }
   .rows :global(:is(td, th)) { padding: 0; font-size: 0.82rem }
   .rows :global(td.wrap) { width: auto }
 }
+
+@media (forced-colors: active) {
+  .bar { forced-color-adjust: none; outline: 1px solid CanvasText; background: Canvas }
+}

@@ -57,3 +57,7 @@ path {
 .first::after { top: 100%; left: -3px }
 .peak::after { top: 0; left: 50% }
 .last::after { top: 100%; left: calc(100% + 3px) }
+
+@media (forced-colors: active) {
+  .lane { forced-color-adjust: none; box-shadow: 0 1.5px 0 CanvasText }
+}

@@ -39,3 +39,15 @@ section { display: flex; flex-direction: column; gap: 0.5rem }
 
 .bar { display: flex; height: 5px; margin-block: 0.25rem; border-radius: 3px; background: var(--accent) }
 .bar i { border-radius: inherit; background: var(--first-wave); transition: width 0.2s }
+
+@media (forced-colors: active) {
+  .bar { forced-color-adjust: none; outline: 1px solid CanvasText; background: Canvas }
+
+  /* The look would fill this with the highlight, which the bar and the badge don't stand out from. */
+  .candidate[aria-pressed="true"] {
+    forced-color-adjust: auto;
+    padding: calc(0.45rem - 2px) calc(0.55rem - 2px);
+    border: 3px solid Highlight;
+    color: ButtonText;
+  }
+}

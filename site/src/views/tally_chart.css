@@ -81,3 +81,15 @@ path.both-waves { fill: none; stroke-width: 1.25; stroke-dasharray: 3 3 }
 .legend i { width: 0.9rem; height: 0.7rem; border-radius: 2px }
 .legend .line { height: 0; border-top: 2.5px solid; border-radius: 0 }
 .legend .both-waves { border-top: 1.5px dashed }
+
+/* The marks keep their colors, and differ in more than color: hollow or solid, whole or dotted. */
+@media (forced-colors: active) {
+  .days, .legend i, svg { forced-color-adjust: none }
+  .days { color: CanvasText }
+  .days .missing b { padding-inline: 2px; background: Canvas }
+  .days li:is(:hover, :focus-visible) { outline: 2px solid Highlight; background-color: transparent }
+  .explained { background-color: Canvas; box-shadow: inset 0 0 0 1px CanvasText }
+  path.second-wave { stroke-width: 4; stroke-dasharray: 0 6; stroke-linecap: round }
+  .legend .line { width: 1.3rem }
+  .legend .second-wave { border-top: 4px dotted }
+}

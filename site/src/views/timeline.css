@@ -106,3 +106,8 @@ footer :is(h2, b) { color: var(--exposure) }
   .gatherings { --room: 5 }
   .pin span { font-size: 0.62rem }
 }
+
+/* Forced colors would fill in what's transparent: the arrowhead's corners and every other date. */
+@media (forced-colors: active) {
+  .arrow::after, .dates { forced-color-adjust: none; color: CanvasText }
+}

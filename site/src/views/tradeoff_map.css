@@ -41,3 +41,7 @@
 @media (max-width: 40rem) {
   .minor { visibility: hidden }
 }
+
+@media (forced-colors: active) {
+  .map i, .gathering { forced-color-adjust: none }
+}
