@@ -96,6 +96,8 @@ A browser has no lock on its storage, so if two tabs save within a few milliseco
 
 A double click that closes a dialog or a toast does just what one click does, whatever lies behind it. That goes for a click outside a dialog too. The browser says which clicks are double, and two taps are if they're within half a second and 40 pixels. Any other click or drag works at once.
 
+Show the true curves scrolls just far enough to show the chart, and Next village to show the new story. Closing a debrief any other way leaves the page where it was.
+
 ## High contrast
 
 With forced colors, light or dark, the text and outlines take the reader's colors, and the drawings keep their own. Explained cases are then hollow and unexplained ones solid, the wave at home is dotted, and the chosen gathering has a thick border.
@@ -188,7 +190,7 @@ The rest of the way from a row to its points is only tested: that the right four
 
 The waves, their size and the misfit are compared with slow models and with sums done by hand, and the days with no new case with a count made straight from the notebook. Other tests check that each village's notebook becomes the right tally and supports its lesson, and that the map of timings has its best squares in the right places. A checksum tests that the notebooks, misfits and rankings of the five villages and the first 200 rounds are as they were before there were interviews. A practice village is checked at run time as it's made, and a draft whose tally points away from the truth is drawn again. That comes out the same for everyone.
 
-Nothing that the page draws is proved. Page tests read back its figures, lists and drawings, and try dragging, interrupted touches, the keys, half-filled forms, two tabs, a tab that slept through another's saves, damaged or full storage, a phone's screen, a crowded calendar at six widths, the counts, the interviews and "Is it over?" from 360 pixels up, and the arrow's label on every day.
+Nothing that the page draws is proved. Page tests read back its figures, lists and drawings, and try dragging, interrupted touches, the keys, half-filled forms, two tabs, a tab that slept through another's saves, damaged or full storage, a phone's screen, where a debrief leaves the page at five sizes, a crowded calendar at six widths, the counts, the interviews and "Is it over?" from 360 pixels up, and the arrow's label on every day.
 
 The scripts in test/ need Python, and drive Chromium where a page test can't. One lands the second half of a double click, and of a double tap, on each kind of control. The other switches on forced colors, light and dark, and reads the pixels of Reed Crossing and Two Bridges at 1366 pixels wide. It checks the blocks, hatching, counts, dots, map, bars and legend, and that no text or shape fades. A phone's width and the debrief were only checked by eye. All of that is in Chromium's emulation, and Windows' own contrast themes haven't been tried.
 

@@ -9,7 +9,7 @@ main, .desk, .curves, .delays { display: grid; grid-template-columns: minmax(0, 
 .desk { margin: 0; padding: 0 }
 .curves { grid-template-rows: auto 1fr }
 .delays { grid-template-columns: repeat(auto-fit, minmax(min(18rem, 100%), 1fr)) }
-.story { font: 1.12rem / 1.3 var(--font-heading) }
+.story { font: 1.12rem / 1.3 var(--font-heading); scroll-margin-block: 0.5rem }
 
 .clinic { display: flex; align-items: center; gap: 0.6rem; font-size: 0.86rem; line-height: 1.35 }
 .clinic b { color: var(--incubation) }

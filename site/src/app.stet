@@ -69,7 +69,7 @@ view Masthead() {
 view Briefing() {
   live illness = casebook.village.illness
 
-  <p class="story">{casebook.village.story}</p>
+  <p id="story" class="story">{casebook.village.story}</p>
   <p class="clinic">
     <Icon name={icons.stethoscope}/>
     <span>

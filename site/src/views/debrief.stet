@@ -80,11 +80,13 @@ view Debrief(mark: Mark, on.reconsider, on.close) {
 
   fn show_truth() {
     casebook.change_guess(:everything(@village.truth))
+    Window.scroll_into_view("chart")
     on.close()
   }
 
   fn move_on() {
     casebook.move_on()
+    Window.scroll_into_view("story")
     on.close()
   }
 

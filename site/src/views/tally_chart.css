@@ -2,6 +2,7 @@
   position: relative;
   height: clamp(11rem, 100dvh - 39rem, min(22rem, 55vw));
   border-bottom: 1.5px solid var(--input);
+  scroll-margin-block: 0.5rem;
 }
 
 /* The chart makes room for the note above it, so that the curves stay on the first screen. */

@@ -22,7 +22,7 @@ pub view TallyChart(fit: Fit) {
     Window.focus("day-{day}")
   }
 
-  <div class="chart">
+  <div id="chart" class="chart">
     <ol class="days" aria-label="Cases by day">
       for fitted in fit.days {
         <Stack
