@@ -43,3 +43,43 @@ test "work that was saved before there were interviews has nobody asked" {
   expect book.work_on(:two_bridges).asked.left() == 30
   expect book.mark_for(:two_bridges) == Mark.too_sure(none)
 }
+
+// A slow model of Undo, which knows the moment at which everything was done.
+type Move = give(is_sound: Bool) | start_over | undo(choice: u8)
+type Moves = List<Move> where it.size <= 24
+
+// `at` is 0 if there's no finding.
+data Given { at: Int = 0, named: List<Day>? = none, misfits: Misfits? = none }
+data Model { finding: Given = Given {} }
+
+test "each Undo keeps the later work, and all of them leave the latest" (moves: Moves, order: u32) {
+  village = Place.practice.village()
+  var book = Casebook(), in_place = Model {}, latest = Model {}
+  var toasts = List<(Work, Model)>()
+
+  // Whatever the moves leave is undone at the end.
+  for i, move in moves + List.filled_by(moves.size, at => Move.undo(u8.wrap(order >> at))) {
+    match move {
+      :give(is_sound) => {
+        named = if is_sound { village.fair_suspects().map(it => it.day) } else { [i] }
+        _ = take_step(edit book, :give_finding(named, village.truth, Asked()))
+        in_place.finding = Given { at: i + 1, named, misfits: book.work_on(:practice).misfits }
+        latest.finding = in_place.finding
+      }
+      :start_over =>
+        toasts.push((take_step(edit book, :start_over), replace(edit in_place, Model {})))
+      :undo(choice) => {
+        if toasts.is_empty() { continue }
+        (cleared, was) = toasts.remove(Int(choice) % toasts.size)
+        _ = take_step(edit book, :undo_start_over(cleared, first_guess))
+        if was.finding.at > in_place.finding.at { in_place.finding = was.finding }
+      }
+    }
+
+    work = book.work_on(:practice)
+    expect (work.named, work.misfits) == (in_place.finding.named, in_place.finding.misfits)
+    book = json.decode<Casebook>(json.encode(book))
+  }
+
+  expect toasts.is_empty() and book.work_on(:practice).named == latest.finding.named
+}
