@@ -18,8 +18,11 @@ pub const first_guess = Theory {
 
 // `named` has the days of the gatherings in the volunteer's finding, once they've given one.
 // `misfits` and `backing` are noted at that moment, so that no later curve or interview can change
-// the mark. `ever_asked` counts the round's interviews, even cleared ones, so that Undo can tell
-// which are newer.
+// the mark.
+//
+// The rest is so that Undo can tell which work is newer. `ever_named` and `ever_asked` count the
+// round's findings and interviews, even cleared ones. If Undo has brought a finding back,
+// `named_at` is what the count was when it was given.
 pub data Work {
   guess: Theory = first_guess,
   named: List<Day>? = none,
@@ -28,6 +31,8 @@ pub data Work {
   round: Int = 1,
   asked: Asked = Asked(),
   ever_asked: Int = 0,
+  ever_named: Int = 0,
+  named_at: Int? = none,
 }
 
 Work is Json
@@ -87,6 +92,18 @@ pub fn Casebook.apply(edit self, place: Place, round: Int, step: Step) -> Work? 
   before
 }
 
+fn Work.finding_number(self) -> Int { @named_at else @ever_named }
+
+// Work that has never been cleared is newer than any that has.
+fn is_newer(restored_from: Int?, cleared_number: Int) -> Bool {
+  restored_from is none or restored_from is some(number) and number > cleared_number
+}
+
+// Whether this has a finding that was given after the one in `cleared`.
+fn Work.has_newer_finding(self, cleared: Work) -> Bool {
+  @named is not none and is_newer(@named_at, cleared.finding_number())
+}
+
 // Whether this has interviews that were held after `cleared` was.
 pub fn Work.has_newer_interviews(self, cleared: Work) -> Bool {
   claim result == (@asked.people.size > 0 and @ever_asked != cleared.ever_asked)
@@ -105,7 +122,7 @@ fn Work.after(self, step: Step, place: Place) -> Work {
     :start_over | :next_round => result.guess == first_guess and has_no_finding(result)
     :undo_start_over(cleared, replaceable) => has_same_finding(
       result,
-      if @named is none { cleared } else { self },
+      if @has_newer_finding(cleared) or cleared.named is none { self } else { cleared },
     ) and result.guess == if @guess == replaceable { cleared.guess } else { @guess }
   }
 
@@ -126,9 +143,15 @@ fn Work.after(self, step: Step, place: Place) -> Work {
     else => @ever_asked
   }
 
-  // A finding is only lost to a new one, a fresh start or a new round, and a round is never gone
+  // A finding is only lost to a later one, a fresh start or a new round, and a round is never gone
   // back on. These cover any step that's added later.
-  spec is_replaced = step is :give_finding(_, _, _) | :start_over | :next_round
+  spec is_replaced = match step {
+    :give_finding(_, _, _) | :start_over | :next_round => true
+    :undo_start_over(cleared, _) =>
+      cleared.named is not none and @named_at is some(number) and number <= cleared.finding_number()
+    else => false
+  }
+
   claim if @named is not none and not is_replaced { has_same_finding(result, self) }
   claim result.round == if step is :next_round { @round + 1 } else { @round }
 
@@ -141,15 +164,25 @@ fn Work.after(self, step: Step, place: Place) -> Work {
     :give_finding(named, seen, heard) => {
       village = place.village(round: @round)
       misfits = finding.weigh(named, seen, village)
-      Work { ..self, named, misfits, backing: finding.backing_for(named, heard, village) }
+      backing = finding.backing_for(named, heard, village)
+      Work { ..self, named, misfits, backing, ever_named: @ever_named + 1, named_at: none }
     }
-    :start_over => Work { round: @round, ever_asked: @ever_asked }
+    :start_over => Work { round: @round, ever_asked: @ever_asked, ever_named: @ever_named }
     :undo_start_over(cleared, replaceable) => {
-      guess = if @guess == replaceable { cleared.guess } else { @guess }
-      keeps_asked = @has_newer_interviews(cleared) or cleared.asked.people.is_empty()
-      asked = if keeps_asked { @asked } else { cleared.asked }
-      with_finding = if @named is none { cleared } else { self }
-      Work { ..with_finding, guess, asked, ever_asked: @ever_asked, round: @round }
+      var work = self
+      if @guess == replaceable { work.guess = cleared.guess }
+      if cleared.named is not none and not @has_newer_finding(cleared) {
+        work.named = cleared.named
+        work.misfits = cleared.misfits
+        work.backing = cleared.backing
+        work.named_at = cleared.finding_number()
+      }
+
+      if not cleared.asked.people.is_empty() and not @has_newer_interviews(cleared) {
+        work.asked = cleared.asked
+      }
+
+      work
     }
     :next_round => Work { round: @round + 1 }
   }
