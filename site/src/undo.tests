@@ -1,5 +1,5 @@
 import test_tabs { BrowserTab, css, open_tab }
-import ./steps { give_finding }
+import ./steps { give_finding, interviews_left, people_asked }
 
 with test_tabs
 
@@ -40,4 +40,39 @@ test "two fresh starts that are undone in either order leave the later finding" 
   expect finding_of(tab) == later
   tab.reload()
   expect finding_of(tab) == later
+}
+
+const kept_newer = "Someone has been asked in Alder Ford since, so the newer interviews were kept."
+
+fn names_asked(tab: BrowserTab) -> List<Text> { people_asked(tab).map(it => Text(it.cut(',').0)) }
+
+test "three fresh starts that are undone in either order leave the latest interview" {
+  is_oldest_first = each(true, false)
+  people: List<Text> = ["Sami Toure", "Amara Lopes", "Asha Costa"]
+  tab = open_tab("/")
+  for person in people {
+    tab.press_in("Ask {person}", "enter")
+    tab.press_in("Start over", "enter")
+  }
+
+  for i, person in people {
+    undo(tab, is_oldest_first)
+    expect names_asked(tab) == [if is_oldest_first { person } else { "Asha Costa" }]
+    expect interviews_left(tab) == "29 left"
+    has_notice = i > 0 and not is_oldest_first
+    expect tab.is_visible(kept_newer) == has_notice
+    if has_notice { tab.press_in(css(".toast:first-child button"), "enter") }
+  }
+}
+
+test "Undo keeps a finding and an interview that came after the fresh start" {
+  tab = open_tab("/")
+  give(tab, council)
+  tab.press_in("Ask Sami Toure", "enter")
+  tab.press_in("Start over", "enter")
+  give(tab, wedding)
+  tab.press_in("Ask Amara Lopes", "enter")
+  undo(tab, true)
+  expect names_asked(tab) == ["Amara Lopes"] and tab.is_visible(kept_newer)
+  expect finding_of(tab).0 == ["A sound finding", "Wedding", "Wedding"]
 }
