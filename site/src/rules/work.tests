@@ -45,17 +45,18 @@ test "work that was saved before there were interviews has nobody asked" {
 }
 
 // A slow model of Undo, which knows the moment at which everything was done.
-type Move = give(is_sound: Bool) | start_over | undo(choice: u8)
+type Move = give(is_sound: Bool) | ask(choice: u8) | start_over | undo(choice: u8)
 type Moves = List<Move> where it.size <= 24
 
-// `at` is 0 if there's no finding.
+// `at` is when the finding was given or the last person was asked, and 0 if there's none.
 data Given { at: Int = 0, named: List<Day>? = none, misfits: Misfits? = none }
-data Model { finding: Given = Given {} }
+data Held { at: Int = 0, people: List<Text> = [] }
+data Model { finding: Given = Given {}, interviews: Held = Held {} }
 
 test "each Undo keeps the later work, and all of them leave the latest" (moves: Moves, order: u32) {
   village = Place.practice.village()
   var book = Casebook(), in_place = Model {}, latest = Model {}
-  var toasts = List<(Work, Model)>()
+  var toasts = List<(Work, Model, Int)>()
 
   // Whatever the moves leave is undone at the end.
   for i, move in moves + List.filled_by(moves.size, at => Move.undo(u8.wrap(order >> at))) {
@@ -66,20 +67,37 @@ test "each Undo keeps the later work, and all of them leave the latest" (moves: 
         in_place.finding = Given { at: i + 1, named, misfits: book.work_on(:practice).misfits }
         latest.finding = in_place.finding
       }
-      :start_over =>
-        toasts.push((take_step(edit book, :start_over), replace(edit in_place, Model {})))
+      :ask(choice) => {
+        person = village.reports[Int(choice) % 8].person
+        _ = take_step(edit book, :ask(:in_notebook(person)))
+        if not in_place.interviews.people.has(person) {
+          in_place.interviews = Held { at: i + 1, people: in_place.interviews.people + [person] }
+          latest.interviews = in_place.interviews
+        }
+      }
+      :start_over => {
+        toasts.push((take_step(edit book, :start_over), in_place, i + 1))
+        in_place = Model {}
+      }
       :undo(choice) => {
         if toasts.is_empty() { continue }
-        (cleared, was) = toasts.remove(Int(choice) % toasts.size)
-        _ = take_step(edit book, :undo_start_over(cleared, first_guess))
+        (cleared, was, cleared_at) = toasts.remove(Int(choice) % toasts.size)
+        before = take_step(edit book, :undo_start_over(cleared, first_guess))
+
+        // If no interviews were cleared, the notice is for any that came after the fresh start.
+        since = if was.interviews.at > 0 { was.interviews.at } else { cleared_at }
+        expect before.has_newer_interviews(cleared) == (in_place.interviews.at > since)
         if was.finding.at > in_place.finding.at { in_place.finding = was.finding }
+        if was.interviews.at > in_place.interviews.at { in_place.interviews = was.interviews }
       }
     }
 
     work = book.work_on(:practice)
     expect (work.named, work.misfits) == (in_place.finding.named, in_place.finding.misfits)
+    expect work.asked.people == in_place.interviews.people
     book = json.decode<Casebook>(json.encode(book))
   }
 
   expect toasts.is_empty() and book.work_on(:practice).named == latest.finding.named
+  expect book.work_on(:practice).asked.people == latest.interviews.people
 }
