@@ -87,7 +87,8 @@ Tabs share their work, but one that the browser has frozen can miss what another
 - An interview is added to the newest ones, so "the next well neighbor" is the next that no tab has asked. If that person has been asked already, or no interviews are left, the tab catches up and says so. Work that was saved before there were interviews opens with nobody asked.
 - A step for a practice round that's over changes nothing. The tab catches up, and says so.
 - Each Start over has its own Undo, which brings back what it cleared. It keeps a finding that was given later than the one it cleared, and curves that another tab has set since.
-- Start over and the next practice round clear the interviews. Undo brings them back, unless someone has been asked since. Then the newer ones stay, and it says so. If those have been cleared too, there are none to keep, so the older ones come back.
+- Start over and the next practice round clear the interviews. Undo brings them back, unless those in place were held later. Then the newer ones stay, and it says so. Interviews are kept or brought back as a set, which is as new as its last one. An Undo that cleared none says so only if those in place include one from after its Start over.
+- So once all of a village's fresh starts have been undone, in any order, it has its latest finding and its latest interviews.
 - Show the true curves and Next village have no Undo. The first replaces your curves for good, and in Practice the second replaces the whole round.
 
 A browser has no lock on its storage, so if two tabs save within a few milliseconds, one step can be lost.

@@ -76,3 +76,19 @@ test "Undo keeps a finding and an interview that came after the fresh start" {
   expect names_asked(tab) == ["Amara Lopes"] and tab.is_visible(kept_newer)
   expect finding_of(tab).0 == ["A sound finding", "Wedding", "Wedding"]
 }
+
+test "work that was saved with no count of findings is older than what's done next" {
+  is_oldest_first = each(true, false)
+  tab = open_tab("/")
+  saved = `{"named":[2],"round":1,"asked":{"people":["Sami Toure"]},"ever_asked":4}`
+  tab.store(:local, "casebook", `{"work":[["alder_ford",` + saved + "]]}")
+  tab.reload()
+  expect finding_of(tab).0[1] == "Council" and names_asked(tab) == ["Sami Toure"]
+
+  tab.press_in("Start over", "enter")
+  give(tab, wedding)
+  tab.press_in("Ask Amara Lopes", "enter")
+  tab.press_in("Start over", "enter")
+  for _ in 0..2 { undo(tab, is_oldest_first) }
+  expect finding_of(tab).0[1] == "Wedding" and names_asked(tab) == ["Amara Lopes"]
+}

@@ -21,8 +21,8 @@ pub const first_guess = Theory {
 // the mark.
 //
 // The rest is so that Undo can tell which work is newer. `ever_named` and `ever_asked` count the
-// round's findings and interviews, even cleared ones. If Undo has brought a finding back,
-// `named_at` is what the count was when it was given.
+// round's findings and interviews, even cleared ones. For a finding or interviews that Undo has
+// brought back, `named_at` or `asked_at` is what that count was when they were new.
 pub data Work {
   guess: Theory = first_guess,
   named: List<Day>? = none,
@@ -33,6 +33,7 @@ pub data Work {
   ever_asked: Int = 0,
   ever_named: Int = 0,
   named_at: Int? = none,
+  asked_at: Int? = none,
 }
 
 Work is Json
@@ -94,6 +95,8 @@ pub fn Casebook.apply(edit self, place: Place, round: Int, step: Step) -> Work? 
 
 fn Work.finding_number(self) -> Int { @named_at else @ever_named }
 
+fn Work.interview_number(self) -> Int { @asked_at else @ever_asked }
+
 // Work that has never been cleared is newer than any that has.
 fn is_newer(restored_from: Int?, cleared_number: Int) -> Bool {
   restored_from is none or restored_from is some(number) and number > cleared_number
@@ -104,11 +107,14 @@ fn Work.has_newer_finding(self, cleared: Work) -> Bool {
   @named is not none and is_newer(@named_at, cleared.finding_number())
 }
 
-// Whether this has interviews that were held after `cleared` was.
+// Whether this has an interview that was held after those in `cleared`, or if there were none,
+// after it was cleared.
 pub fn Work.has_newer_interviews(self, cleared: Work) -> Bool {
-  claim result == (@asked.people.size > 0 and @ever_asked != cleared.ever_asked)
+  claim result
+    == (@asked.people.size > 0
+      and (@asked_at is none or @interview_number() > cleared.interview_number()))
 
-  not @asked.people.is_empty() and @ever_asked != cleared.ever_asked
+  not @asked.people.is_empty() and is_newer(@asked_at, cleared.interview_number())
 }
 
 fn Work.after(self, step: Step, place: Place) -> Work {
@@ -159,7 +165,8 @@ fn Work.after(self, step: Step, place: Place) -> Work {
     :move_curves(change) => Work { ..self, guess: @guess.after(change) }
     :ask(whom) => {
       asked = @asked.after(whom, place.village(round: @round))
-      if asked == @asked { self } else { Work { ..self, asked, ever_asked: @ever_asked + 1 } }
+      if asked == @asked { return self }
+      Work { ..self, asked, ever_asked: @ever_asked + 1, asked_at: none }
     }
     :give_finding(named, seen, heard) => {
       village = place.village(round: @round)
@@ -180,6 +187,7 @@ fn Work.after(self, step: Step, place: Place) -> Work {
 
       if not cleared.asked.people.is_empty() and not @has_newer_interviews(cleared) {
         work.asked = cleared.asked
+        work.asked_at = cleared.interview_number()
       }
 
       work
