@@ -163,12 +163,12 @@ So a finding that meets the three conditions always gets the tick, even "None of
 **A finding keeps its mark and its misfits.** It's proved that:
 
 - Moving a curve or asking someone never changes a mark, or the figures in it.
-- A finding is only lost by giving another, starting over or going on to the next round.
+- A finding is only lost by giving another, starting over or going on to the next round, or if Undo brought it back, to another Undo that has a finding of its own.
 - A change to one of the curves' settings leaves the others alone, and nothing that's done in one village or round touches another.
 
 The compiler checks that the page only writes to storage in `save` and `open`, in casebook.stet. That each step is taken on the newest saved work, and that the work survives a reload, are only tested.
 
-**It isn't proved that Undo brings back all that was cleared.** What's proved is that it brings back the finding if there's none in its place, and brings back the curves and the interviews unless it takes the present ones to be newer. Telling which work is newer is only tested, and goes wrong if several fresh starts in one village are undone oldest first (REVIEWS.md, bugs 1 and 3).
+**Undo never loses the latest work.** It's proved that once all of a round's fresh starts have been undone, in any order and with any steps between them, the village has the last finding that was given, with its figures, and the interviews as they were when the last person was asked. That's for Undos that are each pressed once, with the work that their Start over cleared. What each Undo leaves along the way, and when it says that newer interviews were kept, are tested against a model. It's proved that Undo brings back the curves unless it takes the present ones to be another tab's, and telling whose they are is only tested.
 
 **Each person asked is counted exactly once in every row.** It's proved that:
 

@@ -93,9 +93,9 @@ pub fn Casebook.apply(edit self, place: Place, round: Int, step: Step) -> Work? 
   before
 }
 
-fn Work.finding_number(self) -> Int { @named_at else @ever_named }
+pub fn Work.finding_number(self) -> Int { @named_at else @ever_named }
 
-fn Work.interview_number(self) -> Int { @asked_at else @ever_asked }
+pub fn Work.interview_number(self) -> Int { @asked_at else @ever_asked }
 
 // Work that has never been cleared is newer than any that has.
 fn is_newer(restored_from: Int?, cleared_number: Int) -> Bool {
@@ -117,7 +117,7 @@ pub fn Work.has_newer_interviews(self, cleared: Work) -> Bool {
   not @asked.people.is_empty() and is_newer(@asked_at, cleared.interview_number())
 }
 
-fn Work.after(self, step: Step, place: Place) -> Work {
+pub fn Work.after(self, step: Step, place: Place) -> Work {
   claim match step {
     :move_curves(change) => result.guess == @guess.after(change) and has_same_finding(result, self)
     :ask(_) => result.guess == @guess and has_same_finding(result, self)
@@ -196,7 +196,7 @@ fn Work.after(self, step: Step, place: Place) -> Work {
   }
 }
 
-spec fn has_same_finding(one: Work, other: Work) -> Bool {
+pub spec fn has_same_finding(one: Work, other: Work) -> Bool {
   one.named == other.named and one.misfits == other.misfits and one.backing == other.backing
 }
 
