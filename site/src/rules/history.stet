@@ -3,8 +3,8 @@ import ./places { Place }
 import ./theory { Theory }
 import ./work { Step, Work, has_same_finding }
 
-// What can happen in a round. Any Undo that's waiting may be pressed, once.
-pub type Happening = step(Step) | undo(which: Int, replaceable: Theory)
+// What can happen within a round. Any Undo that's waiting may be pressed, once.
+pub type Event = step(Step) | undo(which: Int, replaceable: Theory)
 
 pub type Kind = finding | interviews
 
@@ -13,12 +13,7 @@ pub type Kind = finding | interviews
 spec data History { work: Work, waiting: [Work], latest: Work }
 
 // `start` is a new round, or any other work that no Undo has brought anything back to.
-pub proof fn undoing_all_leaves_the_latest(
-  start: Work,
-  events: [Happening],
-  place: Place,
-  kind: Kind,
-) {
+pub proof fn undoing_all_leaves_the_latest(start: Work, events: [Event], place: Place, kind: Kind) {
   require start.named_at is none and start.asked_at is none
 
   spec end = history(start, events, place, kind)
@@ -27,13 +22,14 @@ pub proof fn undoing_all_leaves_the_latest(
   latest_is_never_lost(start, events, place, kind)
 }
 
-spec fn history(start: Work, events: [Happening], place: Place, kind: Kind) -> History {
+spec fn history(start: Work, events: [Event], place: Place, kind: Kind) -> History {
   last = events.last() else return History { work: start, waiting: [], latest: start }
   next(history(start, events[..events.size - 1], place, kind), last, place, kind)
 }
 
-spec fn next(past: History, event: Happening, place: Place, kind: Kind) -> History {
+spec fn next(past: History, event: Event, place: Place, kind: Kind) -> History {
   match event {
+    // An Undo only comes from those that are waiting, and the next round begins a new history.
     :step(:undo_start_over(_, _)) | :step(:next_round) => past
     :step(step) => {
       work = outcome(past.work, step, place) else return past
@@ -98,74 +94,18 @@ spec fn is_in_order(work: Work, latest: Work, top: Int, kind: Kind) -> Bool {
     or (is_top(work, top, kind) and has_same(work, latest, kind))
 }
 
-proof fn latest_is_never_lost(start: Work, events: [Happening], place: Place, kind: Kind) {
+proof fn latest_is_never_lost(start: Work, events: [Event], place: Place, kind: Kind) {
   require start.named_at is none and start.asked_at is none
   claim holds_latest(history(start, events, place, kind), kind)
 
   if events.last() is some(last) {
     earlier = events[..events.size - 1]
     latest_is_never_lost(start, earlier, place, kind)
-    past = history(start, earlier, place, kind)
-    match last {
-      :step(step) => step_keeps_latest(past, step, place, kind)
-      :undo(which, replaceable) => undo_keeps_latest(past, which, replaceable, place, kind)
-    }
+    event_keeps_latest(history(start, earlier, place, kind), last, place, kind)
   }
 }
 
-spec fn is_copy(one: Work, other: Work, kind: Kind) -> Bool {
-  has_same(one, other, kind)
-    and has(one, kind) == has(other, kind)
-    and number(one, kind) == number(other, kind)
-}
-
-spec fn is_no_older(one: Work, other: Work, kind: Kind) -> Bool {
-  not has(other, kind) or (has(one, kind) and number(one, kind) >= number(other, kind))
-}
-
-proof fn steps_keep_numbers(work: Work, step: Step, after: Work, place: Place, kind: Kind) {
-  require step is not :next_round
-  require outcome(work, step, place) is some(value) and identical(value, after)
-
-  spec is_fresh = is_new(work, step, after, kind)
-  claim count(after, kind) == count(work, kind) + if is_fresh { 1 } else { 0 }
-  claim if is_fresh { is_top(after, count(after, kind), kind) }
-  claim if step is :start_over { not has(after, kind) }
-  claim if not is_fresh and step is :move_curves(_) | :ask(_) | :give_finding(_, _, _) {
-    is_copy(after, work, kind)
-  }
-
-  // An Undo leaves whichever has the higher number.
-  claim if step is :undo_start_over(cleared, _)
-      and (not has(cleared, kind) or number(cleared, kind) <= count(work, kind)) {
-    (is_copy(after, work, kind) and is_no_older(work, cleared, kind))
-      or (is_copy(after, cleared, kind) and is_no_older(cleared, work, kind))
-  }
-}
-
-proof fn step_keeps_latest(past: History, step: Step, place: Place, kind: Kind) {
+proof fn event_keeps_latest(past: History, event: Event, place: Place, kind: Kind) {
   require holds_latest(past, kind)
-  claim holds_latest(next(past, :step(step), place, kind), kind)
-
-  if step is not :next_round and outcome(past.work, step, place) is some(after) {
-    steps_keep_numbers(past.work, step, after, place, kind)
-  }
-}
-
-proof fn undo_keeps_latest(
-  past: History,
-  which: Int,
-  replaceable: Theory,
-  place: Place,
-  kind: Kind,
-) {
-  require holds_latest(past, kind)
-  claim holds_latest(next(past, :undo(which, replaceable), place, kind), kind)
-
-  if past.waiting.get(which) is some(cleared) {
-    step = Step.undo_start_over(cleared, replaceable)
-    if outcome(past.work, step, place) is some(after) {
-      steps_keep_numbers(past.work, step, after, place, kind)
-    }
-  }
+  claim holds_latest(next(past, event, place, kind), kind)
 }
