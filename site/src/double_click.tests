@@ -1,4 +1,4 @@
-import test_tabs { BrowserTab, css, open_tab }
+import test_tabs { BrowserTab, css, open_tab, wait }
 import ./steps { give_finding, open_round, open_village }
 
 with test_tabs
@@ -79,4 +79,19 @@ test "a double click on a curve's lane still brings the peak there" {
   tab.point_at(lane, x_of(tab, 7.0), 45.0)
   tab.double_click(lane)
   expect tab.is_visible("People caught it from 6 to 9 March.")
+}
+
+test "a double click on a toast's button leaves the other toast, and an open form, alone" {
+  tab = open_tab("/")
+  for gathering in ["Council, Wed 3 March", "Wedding, Sun 7 March"] {
+    tab.click(gathering)
+    tab.click("Start over")
+  }
+
+  forms = each(0, 1)
+  if forms == 1 { tab.press_in("Give your finding", "enter") }
+  (toast, button) = (each("first", "last"), each("Undo", "×"))
+  tab.double_click(css(".toast:{toast}-child button", text: button))
+  wait(1s)
+  expect tab.count(css(".toast")) == 1 and tab.count(css("dialog")) == forms
 }
