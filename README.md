@@ -10,7 +10,7 @@ A page on which village health volunteers can practice reading an outbreak. It g
 
 Five villages teach one thing each, and Practice makes up as many more as you like. A note above the chart says whether the outbreak can be called over. Below the curves are a map of every other timing that would fit, and the notebook behind the tally. If your incubation's shape can't be slid to the clinic's row of the map, the map says why and what to do. Where the ranking is below the curves, as on a phone, its sentence is repeated above the chart. Your work stays in your browser. This is for teaching, and not for diagnosis.
 
-A class shares practice rounds by number, so none is skipped or made again for teaching little. Of the first 1,000, five have fewer than 12 cases, 37 open on a close fit, and in five the true curves aren't a close fit.
+A class shares practice rounds by number, so none is skipped or made again for teaching little. Of the first 1,000, five have fewer than 12 cases, 37 open on a close fit, and in five the true curves aren't a close fit. Rounds are reached one after another, and there's no way to jump to one. A practice debrief tells of household spread even if no housemate has fallen ill by 28 March, as in round 10.
 
 It's written in Stet, whose pages are experimental. It has only been tried in Chromium.
 
@@ -22,7 +22,7 @@ It's written in Stet, whose pages are experimental. It has only been tried in Ch
 
 ## What the brief left open
 
-These were decided here, and no epidemiologist has reviewed them. The owner has confirmed the first answer, the one on rivals, and the thresholds.
+These were decided here, and no epidemiologist has reviewed them. The owner has confirmed the first answer, the one on rivals, and the thresholds, and has accepted the limits that this file names.
 
 - **Can a gathering explain illness on its own day?** No. A tally has no hours, so the illness may have come first. Delays run from 1 to 14 days.
 - **What if someone is reported twice?** They count once, on the earlier day. People are told apart by name.
@@ -35,7 +35,7 @@ These were decided here, and no epidemiologist has reviewed them. The owner has 
 
 ## Is it over?
 
-**A question for the owner: does a missing day start the wait again?** Here it does. The request didn't mention missing days, but the brief keeps them distinct from days with no cases, and someone may have fallen ill on one. So the days in a row stop at a missing day, and the note names it. In practice round 39, the latest case fell ill on Sat 20 March and Norovirus needs 4 days, but nobody counted on Thu 25 March. That leaves 3 days, and "Keep watching for 1 more day". None of the five villages is affected. Of the first 1,000 rounds, 166 have a missing day after their latest case, and 41 of those would otherwise be called over.
+**A missing day starts the wait again,** since someone may have fallen ill on it. So the days in a row stop at a missing day, and the note names it. In practice round 39, the latest case fell ill on Sat 20 March and Norovirus needs 4 days, but nobody counted on Thu 25 March. That leaves 3 days, and "Keep watching for 1 more day". None of the five villages is affected. Of the first 1,000 rounds, 166 have a missing day after their latest case, and 41 of those would otherwise be called over.
 
 Today is the end of Sun 28 March. The wait is twice the longest incubation of the illness that the clinic suspects: once for anyone who has caught it to fall ill, and again in case an illness went unnoticed and was passed on. The note gives the day on which the latest case fell ill, the days in a row up to today that were counted and had no new case, and how many are needed.
 
@@ -91,7 +91,7 @@ Tabs share their work, but one that the browser has frozen can miss what another
 - So once all of a village's fresh starts have been undone, in any order, it has its latest finding and its latest interviews.
 - Show the true curves and Next village have no Undo. The first replaces your curves for good, and in Practice the second replaces the whole round.
 
-A browser has no lock on its storage, so if two tabs save within a few milliseconds, one step can be lost.
+A browser has no lock on its storage, so if two tabs save within a few milliseconds, one step can be lost. A browser that's killed can lose the latest work.
 
 ## Closing a dialog or a toast
 

@@ -1,5 +1,7 @@
 # Reviews
 
+All five bugs below have since been fixed, and the owner has settled the questions. README.md says what holds today.
+
 ## 9 January 2027, of a2d9465
 
 Three bugs were found, and the program wasn't changed. Each was seen on the built page, in Chromium.
