@@ -1,6 +1,26 @@
 import test_tabs { css, open_tab, role, wait }
+import ./steps { give_finding }
 
 with test_tabs
+
+// This is README.md's example.
+test "Alder Ford can be worked from start to finding" {
+  tab = open_tab("/")
+  tab.type("Incubation from the handbook", "Campylobacter")
+  tab.click("Wedding, Sun 7 March")
+  expect tab.texts(css(".score span")) == ["3 unexplained", "Misfit 15, a close fit"]
+  expect tab.texts(css(".verdict b")) == ["Wedding fits best,"]
+  give_finding(tab, ["Wedding on Sun 7 March"])
+  expect tab.texts(css("dialog h2")) == ["A sound finding"]
+}
+
+test "the legend names the expected wave, or with household spread, each wave and both" {
+  tab = open_tab("/")
+  blocks: List<Text> = ["Explained", "Unexplained", "Not counted"]
+  expect tab.texts(css(".legend li")) == blocks + ["Expected"]
+  tab.click("Add a second wave")
+  expect tab.texts(css(".legend li")) == blocks + ["First wave", "At home", "Both"]
+}
 
 test "the chart has a number for each day, and a block for each person" {
   tab = open_tab("/")
@@ -38,6 +58,21 @@ test "the keys can bring up a day's expected cases" {
   for _ in 0..9 { tab.press("right") }
   wait(1s)
   expect tab.texts(role(:tooltip)) == ["Wed 10 March: 13 fell ill, 13.3 expected, 0 unexplained"]
+}
+
+test "the keys stop at the chart's ends, and only move along it, without Alt" {
+  tab = open_tab("/")
+  (first, last) = (css(".days li:first-child"), css(".days li:last-child"))
+  tab.focus(first)
+  expect tab.name_of(first).starts_with("Mon 1 March")
+  expect tab.name_of(last).starts_with("Sun 28 March")
+  for (key, day) in [
+    ("left", first), ("down", first), ("alt+right", first),
+    ("end", last), ("right", last), ("home", first),
+  ] {
+    tab.press(key)
+    expect tab.is_focused(day)
+  }
 }
 
 // The map is left out, since sliding the curves gives each square's misfit.

@@ -22,6 +22,49 @@ test "each village keeps its own work, even after a reload" {
   expect tab.is_visible(at_the_wedding)
 }
 
+test "the saved text keeps its form, with each field's name and place" {
+  tab = open_village("Two Bridges")
+  tab.type("Incubation from the handbook", "Cryptosporidium")
+  tab.click("Ask Malia Moyo")
+  steps.give_finding(tab, ["Saturday market on Sat 6 March", "Bridge feast on Sun 7 March"])
+  tab.press("escape")
+  tab.click("Start over")
+  tab.click("Undo")
+  expect tab.stored(:local, "casebook")
+    == `{"work":[["two_bridges",{"guess":{"exposure":{"first":14,"peak":15,"last":17},`
+      + `"incubation":{"first":2,"peak":7,"last":10},"has_spread":false,`
+      + `"gap":{"first":3,"peak":5,"last":8},"spread_rate":3},`
+      + `"named":[5,6],"misfits":{"named":12,"truth":12},"round":1,`
+      + `"asked":{"people":["Malia Moyo"]},"ever_asked":1,"ever_named":1,"named_at":1,"asked_at":1}]]}`
+}
+
+test "saved work that Undo had brought back opens as it was, and its counts carry on" {
+  backing = `"backing":{"sick_yes":14,"sick_no":0,"well_yes":3,"well_no":11}`
+  tab = open_blank_tab()
+  tab.store(
+    :local,
+    "casebook",
+    `{"work":[["two_bridges",{"named":[6],`
+      + backing
+      + `,"asked":{"people":["Malia Moyo"]},`
+      + `"ever_asked":31,"ever_named":2,"named_at":1,"asked_at":31}]]}`,
+  )
+  tab.visit("/")
+  tab.click("Two Bridges")
+  expect not tab.is_visible(unreadable) and interviews_left(tab) == "29 left"
+  expect tab.texts(css("[role=tab]:has(.solved)")) == ["Two Bridges"]
+  tab.click("See what happened")
+  expect tab.texts(css("dialog h2, dialog dl + dl dd"))
+    == ["The interviews settle it", "14 yes, 0 no", "3 yes, 11 no"]
+
+  tab.press("escape")
+  ask_neighbors(tab, 1)
+  expect tab.texts(css("#interview h3")) == ["Paulo Waweru, well"]
+  text = tab.stored(:local, "casebook") else ""
+  expect text.contains(`"ever_asked":32,"ever_named":2,"named_at":1`) and text.contains(backing)
+  expect not text.contains("asked_at")
+}
+
 test "undoing a fresh start restores the village that was cleared, and not the open one" {
   tab = open_tab("/")
   expect tab.is_disabled("Start over")
@@ -137,6 +180,18 @@ test "however saved work is damaged, the page says so and keeps the text" {
     tab.reload()
     expect not tab.is_visible(unreadable) and tab.is_visible(at_the_wedding)
   }
+}
+
+test "a field whose name is garbled reads as never saved, and the other fields are kept" {
+  tab = open_round_one()
+  name_the_wedding(tab)
+  text = tab.stored(:local, "casebook") else ""
+  tab.store(:local, "casebook", text.replace(`"named":[7]`, `"nam3d":[7]`))
+  tab.reload()
+  expect not tab.is_visible(unreadable) and tab.is_visible("Give your finding")
+  tab.click("Add a second wave")
+  tab.click("Add a second wave")
+  expect tab.stored(:local, "casebook") == text.replace(`"named":[7],`, "")
 }
 
 test "the notice of damaged work goes when another tab saves, and isn't for the open village" {

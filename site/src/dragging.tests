@@ -81,6 +81,12 @@ test "the keys move each handle" {
   expect curve_of(tab, "Exposure") == "Tue 2 March, Tue 2 March, Sat 6 March"
 }
 
+test "an arrow key with Alt leaves the curve alone" {
+  tab = open_tab("/")
+  tab.press_in("Exposure: whole curve", "alt+right")
+  expect curve_of(tab, "Exposure") == at_first
+}
+
 test "a click above a number on the incubation's scale brings the peak to that number" {
   tab = open_tab("/")
   incubation = css(".lane.incubation")

@@ -24,6 +24,16 @@ fn finding_of(tab: BrowserTab) -> (List<Text>, Int) {
   (shown, tab.count(css(".solved")))
 }
 
+test "a finding alone ends the invitation to drag, and gives Start over something to clear" {
+  invitation = "← Drag until the wave covers the cases"
+  tab = open_tab("/")
+  expect tab.is_visible(invitation) and tab.is_disabled("Start over")
+  give(tab, council)
+  expect not tab.is_visible(invitation) and not tab.is_disabled("Start over")
+  tab.click("Start over")
+  expect tab.is_visible(invitation) and tab.is_disabled("Start over")
+}
+
 test "two fresh starts that are undone in either order leave the later finding" {
   is_oldest_first = each(true, false)
   tab = open_tab("/")
@@ -75,6 +85,16 @@ test "Undo keeps a finding and an interview that came after the fresh start" {
   undo(tab, true)
   expect names_asked(tab) == ["Amara Lopes"] and tab.is_visible(kept_newer)
   expect finding_of(tab).0 == ["A sound finding", "Wedding", "Wedding"]
+}
+
+test "an Undo that cleared no interviews brings back the curves, and says that it kept a newer one" {
+  tab = open_tab("/")
+  tab.click("Wedding, Sun 7 March")
+  tab.click("Start over")
+  tab.click("Ask Sami Toure")
+  tab.click("Undo")
+  expect tab.is_visible("People caught it on Sun 7 March.") and tab.is_visible(kept_newer)
+  expect names_asked(tab) == ["Sami Toure"] and interviews_left(tab) == "29 left"
 }
 
 test "work that was saved with no count of findings is older than what's done next" {

@@ -19,6 +19,13 @@ fn has_too_few(tab: BrowserTab) -> List<Bool> {
   rows_of(tab).map(row => row.contains("Too few answers"))
 }
 
+// The percentages of the sick and the well, in a row that's counted from 1.
+fn shares_in(tab: BrowserTab, row: Int) -> List<Text> {
+  [".sick", ".well"].map(
+    group => tab.texts(css(".rows tbody tr:nth-child({row}) {group} .share")).join("")
+  )
+}
+
 test "nothing stands out at first, and someone is already ill from their earlier day" {
   tab = open_village("Two Bridges")
   expect tab.texts(css(".topic b"))
@@ -85,6 +92,18 @@ test "each row adds up the interviews as they can be read, and its bars and poin
 
   expect (tab.attribute(css("{feast} .sick i"), "style") else "").contains("width: 100%")
   expect (tab.attribute(css("{feast} .well i"), "style") else "").contains("width: 21%")
+}
+
+test "a share is rounded to the nearest percent, and a group with no yes or no has none" {
+  set_time_limit(120s)
+  tab = open_village("Two Bridges")
+  ask_the_usual_30(tab)
+  (market, council, water) = (1, 4, 6)
+  expect tab.texts(css(".rows tbody tr:nth-child({market}) .said"))
+    == ["4 yes, 10 no, 1 can't remember", "5 yes, 6 no, 4 can't remember"]
+  expect shares_in(tab, market) == ["29%", "45%"]
+  expect shares_in(tab, water) == ["40%", "43%"]
+  expect shares_in(tab, council) == ["", "9%"]
 }
 
 test "the usual 30 point to the true source in the other villages" {

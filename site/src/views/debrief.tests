@@ -87,6 +87,18 @@ test "each practice round starts afresh, and starting over stays in the round" {
   expect tab.has_text(css(".story"), "Practice round 2.")
 }
 
+test "a practice round's debrief says where it began, and whether it spread at home" {
+  (round, happened) = each(
+    (1, "It came from a water tank that stayed dirty for two weeks, and didn't spread"),
+    (3, "It began with food at the wedding, and didn't spread"),
+    (10, "It began with food at the wedding, and then spread"),
+  )
+
+  tab = open_round(round)
+  give_finding(tab, ["None of them"])
+  expect tab.texts(css(".happened")) == ["{happened} within households."]
+}
+
 const wedding = "Wedding on Mon 8 March"
 
 // Practice round 1 came from a water tank, and its true curves' misfit is 23.

@@ -93,6 +93,18 @@ test "the keys can ask anyone in the longest notebook, and Tab goes straight on 
   expect tab.is_focused("Read again")
 }
 
+test "the keys stop at the notebook's top, and only move up and down it, without Alt" {
+  tab = open_village("Alder Ford")
+  tab.focus("Ask Sami Toure")
+  for key in ["up", "right", "alt+down"] {
+    tab.press(key)
+    expect tab.is_focused("Ask Sami Toure")
+  }
+
+  tab.press("down")
+  expect tab.is_focused("Ask Amara Lopes")
+}
+
 test "the keys follow the notebook as it's sorted and searched" {
   tab = open_village("Stony Field")
   tab.click("Person")
