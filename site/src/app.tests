@@ -1,5 +1,5 @@
 import test_tabs { css, open_tab, role, wait }
-import ./steps { give_finding }
+import ./steps { debrief, give_finding }
 
 with test_tabs
 
@@ -11,7 +11,7 @@ test "Alder Ford can be worked from start to finding" {
   expect tab.texts(css(".score span")) == ["3 unexplained", "Misfit 15, a close fit"]
   expect tab.texts(css(".verdict b")) == ["Wedding fits best,"]
   give_finding(tab, ["Wedding on Sun 7 March"])
-  expect tab.texts(css("dialog h2")) == ["A sound finding"]
+  expect debrief(tab) == ["A sound finding", "Wedding", "Wedding"]
 }
 
 test "the legend names the expected wave, or with household spread, each wave and both" {

@@ -2,13 +2,12 @@ import json
 import test_tabs { BrowserTab, css, open_blank_tab, open_tab, role, wait }
 import ./rules/theory { Theory }
 import ./steps {
-  ask_neighbors, ask_the_usual_30, curve_of, interviews_left, open_village, people_asked,
+  ask_neighbors, ask_the_usual_30, at_the_wedding, change_finding, curve_of, give_and_close,
+  interviews_left, kept_newer, open_round_one, open_village, people_asked, reread_debrief,
+  round_one_wedding, untouched, wedding_fits_as_well,
 }
 
 with test_tabs
-
-const untouched = "People caught it from 15 to 18 March."
-const at_the_wedding = "People caught it on Sun 7 March."
 
 test "each village keeps its own work, even after a reload" {
   tab = open_tab("/")
@@ -26,8 +25,7 @@ test "the saved text keeps its form, with each field's name and place" {
   tab = open_village("Two Bridges")
   tab.type("Incubation from the handbook", "Cryptosporidium")
   tab.click("Ask Malia Moyo")
-  steps.give_finding(tab, ["Saturday market on Sat 6 March", "Bridge feast on Sun 7 March"])
-  tab.press("escape")
+  give_and_close(tab, ["Saturday market on Sat 6 March", "Bridge feast on Sun 7 March"])
   tab.click("Start over")
   tab.click("Undo")
   expect tab.stored(:local, "casebook")
@@ -53,11 +51,10 @@ test "saved work that Undo had brought back opens as it was, and its counts carr
   tab.click("Two Bridges")
   expect not tab.is_visible(unreadable) and interviews_left(tab) == "29 left"
   expect tab.texts(css("[role=tab]:has(.solved)")) == ["Two Bridges"]
-  tab.click("See what happened")
-  expect tab.texts(css("dialog h2, dialog dl + dl dd"))
-    == ["The interviews settle it", "14 yes, 0 no", "3 yes, 11 no"]
+  both = "Saturday market and Bridge feast"
+  expect reread_debrief(tab)
+    == ["The interviews settle it", "Bridge feast", both, "14 yes, 0 no", "3 yes, 11 no"]
 
-  tab.press("escape")
   ask_neighbors(tab, 1)
   expect tab.texts(css("#interview h3")) == ["Paulo Waweru, well"]
   text = tab.stored(:local, "casebook") else ""
@@ -151,7 +148,7 @@ test "the page says that it couldn't read work that was cut off, until new work 
 test "however saved work is damaged, the page says so and keeps the text" {
   set_time_limit(120s)
   tab = open_round_one()
-  name_the_wedding(tab)
+  give_and_close(tab, [round_one_wedding])
   text = tab.stored(:local, "casebook") else ""
   cut_off = [0, 1, text.size / 3, text.size - 1].map(size => Text(text.first_bytes(size)))
   altered = [
@@ -184,7 +181,7 @@ test "however saved work is damaged, the page says so and keeps the text" {
 
 test "a field whose name is garbled reads as never saved, and the other fields are kept" {
   tab = open_round_one()
-  name_the_wedding(tab)
+  give_and_close(tab, [round_one_wedding])
   text = tab.stored(:local, "casebook") else ""
   tab.store(:local, "casebook", text.replace(`"named":[7]`, `"nam3d":[7]`))
   tab.reload()
@@ -215,46 +212,13 @@ test "the curves still move when nothing can be saved" {
   expect tab.is_visible("People caught it on Sat 6 March.")
 }
 
-// Under these curves, the Wedding fits Practice round 1 as well as the truth does.
-fn open_round_one() -> BrowserTab {
-  tab = open_tab("/")
-  tab.click("Practice")
-  tab.type("Incubation from the handbook", "E. coli O157")
-  tab.click("Add a second wave")
-  tab
-}
-
-fn name_the_wedding(tab: BrowserTab) {
-  tab.click("Give your finding")
-  tab.click("Wedding on Mon 8 March")
-  tab.click("Tell them")
-  tab.press("escape")
-}
-
-// Leaves things as they'd be if another tab had given the finding while this one was frozen.
-fn sleep_through_finding(tab: BrowserTab) {
-  with_finding = tab.stored(:local, "casebook") else ""
-  finding = `"named":[7],"misfits":{"named":21,"truth":23},`
-  tab.store(:local, "casebook", with_finding.replace(finding, ""))
-  expect tab.is_visible("Give your finding")
-  tab.store(:local, "casebook", with_finding, is_heard: false)
-}
-
-fn is_finding_kept(tab: BrowserTab) -> Bool {
-  if not tab.is_visible("See what happened") { return false }
-  tab.click("See what happened")
-  shown = tab.texts(css("dialog h2, dialog dd"))
-  tab.press("escape")
-  shown == ["The tally can't tell these apart", "Wedding", "21", "23"]
-}
-
 test "moving a curve in a tab that slept through a finding doesn't erase it" {
   tab = open_round_one()
-  name_the_wedding(tab)
-  sleep_through_finding(tab)
+  sleep_through(tab, () => give_and_close(tab, [round_one_wedding]))
+  expect tab.is_visible("Give your finding")
   tab.press_in("Incubation: peak", "right")
   tab.reload()
-  expect is_finding_kept(tab)
+  expect reread_debrief(tab) == wedding_fits_as_well
 }
 
 // The controls that change the curves, and the ways in which a tab can disagree with what's saved.
@@ -283,15 +247,21 @@ test "no change to the curves changes a finding's mark or its misfits" {
   set_time_limit(120s)
   trouble = each(Trouble.nothing, Trouble.asleep, Trouble.storage_full)
   tab = open_round_one()
+  without_finding = tab.stored(:local, "casebook")
   tab.set_storage_full(trouble == :storage_full)
-  name_the_wedding(tab)
+  if trouble != :asleep { give_and_close(tab, [round_one_wedding]) }
   for control in Control.all {
     // Only a tab that has seen the finding offers the true curves.
-    if trouble == :asleep and control != :truth { sleep_through_finding(tab) }
+    if trouble == :asleep and control != :truth {
+      tab.store(:local, "casebook", without_finding)
+      sleep_through(tab, () => give_and_close(tab, [round_one_wedding]))
+      expect tab.is_visible("Give your finding")
+    }
+
     curves = tab.texts(css(".curves .hint"))
     use_control(tab, control)
     expect tab.texts(css(".curves .hint")) != curves
-    expect is_finding_kept(tab)
+    expect reread_debrief(tab) == wedding_fits_as_well
   }
 }
 
@@ -313,12 +283,10 @@ type Move = move_curve | give_finding | change_finding | start_over | next_round
 fn make_move(tab: BrowserTab, move: Move) {
   match move {
     :move_curve => tab.press_in("Exposure: whole curve", "left")
-    :give_finding => name_the_wedding(tab)
+    :give_finding => give_and_close(tab, [round_one_wedding])
     :change_finding => {
       tab.click("See what happened")
-      tab.click("Change my finding")
-      tab.click("None of them")
-      tab.click("Tell them")
+      change_finding(tab, ["None of them"])
       tab.press("escape")
     }
     :start_over => tab.click("Start over")
@@ -330,13 +298,6 @@ fn make_move(tab: BrowserTab, move: Move) {
   }
 }
 
-fn blame_none(tab: BrowserTab) {
-  tab.click("Give your finding")
-  tab.click("None of them")
-  tab.click("Tell them")
-  tab.press("escape")
-}
-
 test "a finding that's given in a sleeping tab is weighed by its curves, and keeps the newer ones" {
   tab = open_round_one()
   sleep_through(tab, () => {
@@ -345,9 +306,9 @@ test "a finding that's given in a sleeping tab is weighed by its curves, and kee
   })
 
   expect tab.texts(css(".verdict b")) == ["Wedding fits best,"]
-  name_the_wedding(tab)
+  give_and_close(tab, [round_one_wedding])
   tab.reload()
-  expect is_finding_kept(tab)
+  expect reread_debrief(tab) == wedding_fits_as_well
   expect tab.is_visible(at_the_feast) and not tab.is_checked("Add a second wave")
 }
 
@@ -369,7 +330,7 @@ fn saved_curves(tab: BrowserTab) -> Theory { saved_book(tab).work_on(:practice).
 test "each control in a sleeping tab sets what it's for, and keeps the rest of the newer curves" {
   set_time_limit(120s)
   tab = open_round_one()
-  name_the_wedding(tab)
+  give_and_close(tab, [round_one_wedding])
   stale = tab.stored(:local, "casebook") else ""
   newer = Theory {
     exposure: Curve(20, 22, 25),
@@ -402,25 +363,24 @@ test "each control in a sleeping tab sets what it's for, and keeps the rest of t
 
 test "changing a finding in a sleeping tab keeps the newer curves" {
   tab = open_round_one()
-  name_the_wedding(tab)
+  give_and_close(tab, [round_one_wedding])
   sleep_through(tab, () => tab.click("Harvest feast, Fri 12 March"))
   make_move(tab, :change_finding)
   tab.reload()
   expect tab.is_visible(at_the_feast)
-  tab.click("See what happened")
-  expect tab.texts(css("dialog h2")) == ["A sound finding"]
+  expect reread_debrief(tab)[0] == "A sound finding"
 }
 
 test "a tab that slept through a new round catches up, and leaves that round's work alone" {
   set_time_limit(120s)
   move = Move.all[each(0..6)]
   tab = open_round_one()
-  if move != :give_finding { name_the_wedding(tab) }
+  if move != :give_finding { give_and_close(tab, [round_one_wedding]) }
   sleep_through(tab, () => {
-    if move == :give_finding { name_the_wedding(tab) }
+    if move == :give_finding { give_and_close(tab, [round_one_wedding]) }
     make_move(tab, :next_round)
     make_move(tab, :move_curve)
-    blame_none(tab)
+    give_and_close(tab, ["None of them"])
   })
 
   newer = tab.stored(:local, "casebook")
@@ -433,23 +393,22 @@ test "a tab that slept through a new round catches up, and leaves that round's w
 
 test "undoing a fresh start in a sleeping tab brings back the finding that it had missed" {
   tab = open_round_one()
-  sleep_through(tab, () => name_the_wedding(tab))
+  sleep_through(tab, () => give_and_close(tab, [round_one_wedding]))
   tab.click("Start over")
   expect tab.is_visible("Give your finding")
   tab.click("Undo")
-  expect is_finding_kept(tab)
+  expect reread_debrief(tab) == wedding_fits_as_well
 }
 
 test "undoing a fresh start brings back the curves, but doesn't replace a newer finding" {
   tab = open_round_one()
   tab.click("Harvest feast, Fri 12 March")
-  name_the_wedding(tab)
+  give_and_close(tab, [round_one_wedding])
   tab.click("Start over")
-  blame_none(tab)
+  give_and_close(tab, ["None of them"])
   tab.click("Undo")
   expect tab.is_visible(at_the_feast)
-  tab.click("See what happened")
-  expect tab.texts(css("dialog h2")) == ["A sound finding"]
+  expect reread_debrief(tab)[0] == "A sound finding"
 }
 
 test "undoing a fresh start doesn't erase the curves that another tab has set since" {
@@ -473,7 +432,7 @@ test "Undo brings back the finding, and the curves unless another tab has set th
   set_time_limit(120s)
   (other_tab, moves_here_too) = (OtherTab.all[each(0..4)], each(false, true))
   tab = open_round_one()
-  name_the_wedding(tab)
+  give_and_close(tab, [round_one_wedding])
   cleared = saved_curves(tab)
   tab.click("Start over")
 
@@ -491,13 +450,13 @@ test "Undo brings back the finding, and the curves unless another tab has set th
   expect saved_curves(tab) == if has_newer_curves { newest } else { cleared }
   expect tab.is_visible("Another tab has set the curves on Practice since, so they were kept.")
     == has_newer_curves
-  expect is_finding_kept(tab)
+  expect reread_debrief(tab) == wedding_fits_as_well
 }
 
 test "undoing a fresh start doesn't go back a round" {
   tab = open_round_one()
   tab.click("Start over")
-  blame_none(tab)
+  give_and_close(tab, ["None of them"])
   make_move(tab, :next_round)
   tab.click("Undo")
   expect tab.has_text(css(".story"), "Practice round 2.") and tab.is_visible(untouched)
@@ -513,8 +472,6 @@ test "a half-filled form doesn't follow another tab into the next round" {
   expect tab.is_disabled("Tell them")
 }
 
-const kept_newer = "Someone has been asked in Two Bridges since, so the newer interviews were kept."
-
 test "a tab that slept through the 30th interview catches up, and Undo keeps newer interviews" {
   set_time_limit(120s)
   tab = open_village("Two Bridges")
@@ -529,12 +486,13 @@ test "a tab that slept through the 30th interview catches up, and Undo keeps new
   tab.click("Start over")
   expect interviews_left(tab) == "30 left"
   tab.click("Undo")
-  expect people_asked(tab) == thirty and not tab.is_visible(kept_newer)
+  expect people_asked(tab) == thirty and not tab.is_visible(kept_newer("Two Bridges"))
 
   tab.click("Start over")
   tab.click("Ask Dalia Lopes")
   tab.click("Undo")
-  expect people_asked(tab) == ["Dalia Lopes, ill on Fri 12 March"] and tab.is_visible(kept_newer)
+  expect people_asked(tab) == ["Dalia Lopes, ill on Fri 12 March"]
+    and tab.is_visible(kept_newer("Two Bridges"))
 }
 
 test "a sleeping tab asks nobody twice, and goes on to the next neighbor" {
@@ -560,7 +518,8 @@ test "Undo in a sleeping tab keeps an interview that it had missed" {
   tab.click("Start over")
   sleep_through(tab, () => tab.click("Ask Dalia Lopes"))
   tab.click("Undo")
-  expect people_asked(tab) == ["Dalia Lopes, ill on Fri 12 March"] and tab.is_visible(kept_newer)
+  expect people_asked(tab) == ["Dalia Lopes, ill on Fri 12 March"]
+    and tab.is_visible(kept_newer("Two Bridges"))
 }
 
 test "a curve or a finding in a sleeping tab keeps the interviews, and the next round clears them" {
@@ -568,7 +527,7 @@ test "a curve or a finding in a sleeping tab keeps the interviews, and the next 
   sleep_through(tab, () => ask_neighbors(tab, 2))
   make_move(tab, each(Move.move_curve, Move.give_finding))
   expect interviews_left(tab) == "28 left"
-  if tab.is_visible("Give your finding") { blame_none(tab) }
+  if tab.is_visible("Give your finding") { give_and_close(tab, ["None of them"]) }
   make_move(tab, :next_round)
   expect interviews_left(tab) == "30 left"
 }
@@ -598,10 +557,8 @@ test "a finding in a sleeping tab goes by the interviews on its screen, and keep
     sleep_through(tab, () => ask_the_usual_30(tab))
   }
 
-  tab.click("Give your finding")
-  tab.click("Bridge feast on Sun 7 March")
-  tab.click("Tell them")
-  expect (tab.texts(css("dialog h2"))[0], interviews_left(tab))
+  give_and_close(tab, ["Bridge feast on Sun 7 March"])
+  expect (reread_debrief(tab)[0], interviews_left(tab))
     == if are_on_screen {
       ("The interviews settle it", "30 left")
     } else {

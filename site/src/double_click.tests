@@ -1,10 +1,7 @@
 import test_tabs { BrowserTab, css, open_tab, wait }
-import ./steps { give_finding, open_round, open_village }
+import ./steps { give_finding, lane, open_round, open_village, untouched, x_of }
 
 with test_tabs
-
-const lane = css(".lane.exposure")
-const untouched = "People caught it from 15 to 18 March."
 
 test "a double click on Show the true curves shows them" {
   tab = open_tab("/")
@@ -54,9 +51,6 @@ test "a double click on Keep looking leaves the curves alone" {
   tab.double_click("Keep looking")
   expect tab.count(css("dialog")) == 0 and tab.is_visible(untouched)
 }
-
-// The middle of a date's column, in pixels along the lane.
-fn x_of(tab: BrowserTab, date: F64) -> F64 { tab.bounding_box(lane).width * (date - 0.5) / 28.0 }
 
 test "a separate click or drag where the button was works at once" {
   tab = open_form_over_lane()

@@ -1,18 +1,14 @@
 import test_tabs { BrowserTab, css, open_tab }
-import ./steps { curve_of }
+import ./steps { curve_of, lane, x_of }
 
 with test_tabs
 
-const lane = css(".lane.exposure")
 const at_first = "Mon 15 March, Tue 16 March, Thu 18 March"
 
 // How far down the lane the knobs and the body of a curve are, in pixels.
 const peak_y = 14.0
 const body_y = 45.0
 const foot_y = 68.0
-
-// A whole number is the middle of that date's column.
-fn x_of(tab: BrowserTab, date: F64) -> F64 { tab.bounding_box(lane).width * (date - 0.5) / 28.0 }
 
 fn hold_and_move(tab: BrowserTab, from: F64, to: F64, y: F64) {
   tab.point_at(lane, x_of(tab, from), y)

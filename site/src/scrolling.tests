@@ -1,5 +1,5 @@
 import test_tabs { BrowserTab, css, open_tab }
-import ./steps { give_finding, open_round, open_village }
+import ./steps { give_and_close, give_finding, open_round, open_village }
 
 with test_tabs
 
@@ -43,8 +43,7 @@ test "at any size, each way out of a debrief leaves the page where it should" {
   (width, height) = each((320, 480), (390, 800), (800, 360), (1024, 600), (1920, 1080))
   tab = open_village("Stony Field")
   tab.resize(width, height)
-  give_finding(tab, ["None of them"])
-  tab.press("escape")
+  give_and_close(tab, ["None of them"])
 
   for way_out in ["escape", "outside", "back out"] {
     open_debrief(tab)
@@ -77,7 +76,6 @@ test "at any size, each way out of a debrief leaves the page where it should" {
     open_debrief(tab)
     tab.press_in("Next village", "enter")
     expect tab.has_text(css(".story"), "round {round}.") and is_in_view(tab, ".story", height)
-    give_finding(tab, ["None of them"])
-    tab.press("escape")
+    give_and_close(tab, ["None of them"])
   }
 }

@@ -2,11 +2,16 @@
 import test_tabs { BrowserTab, css, open_blank_tab, open_tab }
 import ./rules/calendar { march }
 
-// What the start, peak and end of a curve say that they are.
-pub fn curve_of(tab: BrowserTab, label: Str) -> Text {
-  ["start", "peak", "end"]
-    .map(grip => tab.attribute("{label}: {grip}", "aria-valuetext") else "")
-    .join(", ")
+pub const lane = css(".lane.exposure")
+
+// What the page says of the exposure before it's moved, and on Alder Ford's wedding.
+pub const untouched = "People caught it from 15 to 18 March."
+pub const at_the_wedding = "People caught it on Sun 7 March."
+
+pub fn open_village(title: Str) -> BrowserTab {
+  tab = open_tab("/")
+  tab.click(title)
+  tab
 }
 
 pub fn open_round(round: Int) -> BrowserTab {
@@ -17,9 +22,41 @@ pub fn open_round(round: Int) -> BrowserTab {
   tab
 }
 
+pub fn open_round_with(round: Int, illness: Str, has_spread: Bool = false) -> BrowserTab {
+  tab = open_round(round)
+  tab.type("Incubation from the handbook", illness)
+  if has_spread { tab.click("Add a second wave") }
+  tab
+}
+
+// Practice round 1 came from a water tank, and its true curves' misfit is 23. With the clinic's
+// incubation and with spread, its Wedding fits as well, so naming that gets this debrief.
+pub fn open_round_one() -> BrowserTab { open_round_with(1, "E. coli O157", has_spread: true) }
+
+pub const round_one_wedding = "Wedding on Mon 8 March"
+
+pub const wedding_fits_as_well: List<Text> = [
+  "The tally can't tell these apart",
+  "Wedding",
+  "21",
+  "23",
+]
+
 // Practice round 847 has seven cases and three missing days, so a close fit is 31 or less. Its
 // source was the Cattle market, and the day after that wasn't counted.
 pub fn open_sparse_round() -> BrowserTab { open_round(847) }
+
+// What the start, peak and end of a curve say that they are.
+pub fn curve_of(tab: BrowserTab, label: Str) -> Text {
+  ["start", "peak", "end"]
+    .map(grip => tab.attribute("{label}: {grip}", "aria-valuetext") else "")
+    .join(", ")
+}
+
+// How many pixels along the exposure's lane a date is. A whole number is the middle of its column.
+pub fn x_of(tab: BrowserTab, date: F64) -> F64 {
+  tab.bounding_box(lane).width * (date - 0.5) / 28.0
+}
 
 pub fn set_incubation_to_one_day(tab: BrowserTab) {
   tab.press_in("Incubation: start", "home")
@@ -39,12 +76,6 @@ pub fn set_exposure(tab: BrowserTab, start: Int, peak: Int, end: Int) {
   }
 }
 
-pub fn open_village(title: Str) -> BrowserTab {
-  tab = open_tab("/")
-  tab.click(title)
-  tab
-}
-
 // Asks from the notebook's line for this person and date, as in "14 Mar".
 pub fn ask_on_line(tab: BrowserTab, person: Str, date: Str) {
   line = tab.texts(css(".reports tbody tr")).find_where(it => it.starts_with("{person} {date}"))
@@ -54,10 +85,6 @@ pub fn ask_on_line(tab: BrowserTab, person: Str, date: Str) {
 pub fn ask_neighbors(tab: BrowserTab, count: Int) {
   for _ in 0..count { tab.click("Ask the next well neighbor") }
 }
-
-pub fn interviews_left(tab: BrowserTab) -> Text { tab.texts(css(".interviews .left")).join("") }
-
-pub fn people_asked(tab: BrowserTab) -> List<Text> { tab.texts(css(".interviews option")) }
 
 // Asks the notebook's first 15 people, and the first 15 well neighbors.
 pub fn ask_the_usual_30(tab: BrowserTab) {
@@ -69,12 +96,45 @@ pub fn ask_the_usual_30(tab: BrowserTab) {
   ask_neighbors(tab, 15)
 }
 
-pub fn tell(tab: BrowserTab, choices: [Str]) {
+pub fn interviews_left(tab: BrowserTab) -> Text { tab.texts(css(".interviews .left")).join("") }
+
+pub fn people_asked(tab: BrowserTab) -> List<Text> { tab.texts(css(".interviews option")) }
+
+fn tell(tab: BrowserTab, choices: [Str]) {
   for choice in choices { tab.click(choice) }
   tab.click("Tell them")
 }
 
+// This leaves the debrief open.
 pub fn give_finding(tab: BrowserTab, choices: [Str]) {
   tab.click("Give your finding")
   tell(tab, choices)
+}
+
+pub fn give_and_close(tab: BrowserTab, choices: [Str]) {
+  give_finding(tab, choices)
+  tab.press("escape")
+}
+
+// This begins and ends with the debrief open.
+pub fn change_finding(tab: BrowserTab, choices: [Str]) {
+  tab.click("Change my finding")
+  tell(tab, choices)
+}
+
+// The open debrief's headline, and then the names and figures in its boxes.
+pub fn debrief(tab: BrowserTab) -> List<Text> { tab.texts(css("dialog h2, dialog dd")) }
+
+// Opens the debrief, reads it and closes it again.
+pub fn reread_debrief(tab: BrowserTab) -> List<Text> {
+  tab.press_in("See what happened", "enter")
+  shown = debrief(tab)
+  tab.press("escape")
+  shown
+}
+
+pub fn ticks(tab: BrowserTab) -> Int { tab.count(css(".solved")) }
+
+pub fn kept_newer(village: Str) -> Text {
+  "Someone has been asked in {village} since, so the newer interviews were kept."
 }

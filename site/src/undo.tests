@@ -1,34 +1,23 @@
 import test_tabs { BrowserTab, css, open_tab }
-import ./steps { give_finding, interviews_left, people_asked }
+import ./steps {
+  at_the_wedding, give_and_close, interviews_left, kept_newer, people_asked, reread_debrief, ticks,
+}
 
 with test_tabs
 
 const council = "Council on Wed 3 March"
 const wedding = "Wedding on Sun 7 March"
 
-fn give(tab: BrowserTab, choice: Str) {
-  give_finding(tab, [choice])
-  tab.press("escape")
-}
-
 fn undo(tab: BrowserTab, is_oldest_first: Bool) {
   from_oldest = if is_oldest_first { 1 } else { tab.count(css(".toast", showing: "Undo")) }
   tab.press_in(css(".toast:nth-last-child({from_oldest}) button", text: "Undo"), "enter")
-}
-
-// The debrief, and how many villages have a tick.
-fn finding_of(tab: BrowserTab) -> (List<Text>, Int) {
-  tab.press_in("See what happened", "enter")
-  shown = tab.texts(css("dialog h2, dialog dd"))
-  tab.press("escape")
-  (shown, tab.count(css(".solved")))
 }
 
 test "a finding alone ends the invitation to drag, and gives Start over something to clear" {
   invitation = "← Drag until the wave covers the cases"
   tab = open_tab("/")
   expect tab.is_visible(invitation) and tab.is_disabled("Start over")
-  give(tab, council)
+  give_and_close(tab, [council])
   expect not tab.is_visible(invitation) and not tab.is_disabled("Start over")
   tab.click("Start over")
   expect tab.is_visible(invitation) and tab.is_disabled("Start over")
@@ -38,21 +27,19 @@ test "two fresh starts that are undone in either order leave the later finding" 
   is_oldest_first = each(true, false)
   tab = open_tab("/")
   for choice in [council, wedding] {
-    give(tab, choice)
+    give_and_close(tab, [choice])
     tab.press_in("Start over", "enter")
   }
 
   earlier: (List<Text>, Int) = (["The tally points elsewhere", "Council", "Wedding"], 0)
   later: (List<Text>, Int) = (["A sound finding", "Wedding", "Wedding"], 1)
   undo(tab, is_oldest_first)
-  expect finding_of(tab) == if is_oldest_first { earlier } else { later }
+  expect (reread_debrief(tab), ticks(tab)) == if is_oldest_first { earlier } else { later }
   undo(tab, is_oldest_first)
-  expect finding_of(tab) == later
+  expect (reread_debrief(tab), ticks(tab)) == later
   tab.reload()
-  expect finding_of(tab) == later
+  expect (reread_debrief(tab), ticks(tab)) == later
 }
-
-const kept_newer = "Someone has been asked in Alder Ford since, so the newer interviews were kept."
 
 fn names_asked(tab: BrowserTab) -> List<Text> { people_asked(tab).map(it => Text(it.cut(',').0)) }
 
@@ -70,21 +57,21 @@ test "three fresh starts that are undone in either order leave the latest interv
     expect names_asked(tab) == [if is_oldest_first { person } else { "Asha Costa" }]
     expect interviews_left(tab) == "29 left"
     has_notice = i > 0 and not is_oldest_first
-    expect tab.is_visible(kept_newer) == has_notice
+    expect tab.is_visible(kept_newer("Alder Ford")) == has_notice
     if has_notice { tab.press_in(css(".toast:first-child button"), "enter") }
   }
 }
 
 test "Undo keeps a finding and an interview that came after the fresh start" {
   tab = open_tab("/")
-  give(tab, council)
+  give_and_close(tab, [council])
   tab.press_in("Ask Sami Toure", "enter")
   tab.press_in("Start over", "enter")
-  give(tab, wedding)
+  give_and_close(tab, [wedding])
   tab.press_in("Ask Amara Lopes", "enter")
   undo(tab, true)
-  expect names_asked(tab) == ["Amara Lopes"] and tab.is_visible(kept_newer)
-  expect finding_of(tab).0 == ["A sound finding", "Wedding", "Wedding"]
+  expect names_asked(tab) == ["Amara Lopes"] and tab.is_visible(kept_newer("Alder Ford"))
+  expect reread_debrief(tab) == ["A sound finding", "Wedding", "Wedding"]
 }
 
 test "an Undo that cleared no interviews brings back the curves, and says that it kept a newer one" {
@@ -93,7 +80,7 @@ test "an Undo that cleared no interviews brings back the curves, and says that i
   tab.click("Start over")
   tab.click("Ask Sami Toure")
   tab.click("Undo")
-  expect tab.is_visible("People caught it on Sun 7 March.") and tab.is_visible(kept_newer)
+  expect tab.is_visible(at_the_wedding) and tab.is_visible(kept_newer("Alder Ford"))
   expect names_asked(tab) == ["Sami Toure"] and interviews_left(tab) == "29 left"
 }
 
@@ -103,12 +90,12 @@ test "work that was saved with no count of findings is older than what's done ne
   saved = `{"named":[2],"round":1,"asked":{"people":["Sami Toure"]},"ever_asked":4}`
   tab.store(:local, "casebook", `{"work":[["alder_ford",` + saved + "]]}")
   tab.reload()
-  expect finding_of(tab).0[1] == "Council" and names_asked(tab) == ["Sami Toure"]
+  expect reread_debrief(tab)[1] == "Council" and names_asked(tab) == ["Sami Toure"]
 
   tab.press_in("Start over", "enter")
-  give(tab, wedding)
+  give_and_close(tab, [wedding])
   tab.press_in("Ask Amara Lopes", "enter")
   tab.press_in("Start over", "enter")
   for _ in 0..2 { undo(tab, is_oldest_first) }
-  expect finding_of(tab).0[1] == "Wedding" and names_asked(tab) == ["Amara Lopes"]
+  expect reread_debrief(tab)[1] == "Wedding" and names_asked(tab) == ["Amara Lopes"]
 }

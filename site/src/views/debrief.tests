@@ -1,32 +1,28 @@
 import test_tabs { BrowserTab, css, open_blank_tab, open_tab }
 import ../steps {
-  ask_neighbors, ask_the_usual_30, give_finding, open_round, open_village, set_exposure, tell,
+  ask_neighbors, ask_the_usual_30, change_finding, debrief, give_finding, open_round,
+  open_round_one, open_round_with, open_village, round_one_wedding, set_exposure, ticks,
+  wedding_fits_as_well,
 }
 
 with test_tabs
 
-fn debrief(tab: BrowserTab) -> List<Text> { tab.texts(css("dialog h2, dialog dd")) }
-
 test "a sound finding ticks the village, and leads to the next" {
   tab = open_tab("/")
-  tab.click("Give your finding")
-  tell(tab, ["Wedding on Sun 7 March"])
+  give_finding(tab, ["Wedding on Sun 7 March"])
   expect debrief(tab) == ["A sound finding", "Wedding", "Wedding"]
   tab.click("Next village")
   expect tab.is_visible("48 reported cases") and tab.is_visible("Give your finding")
-  expect tab.count(css(".solved")) == 1
+  expect ticks(tab) == 1
 }
 
 test "naming the true source alone is too sure when the tally can't single it out" {
-  tab = open_tab("/")
-  tab.click("Two Bridges")
-  tab.click("Give your finding")
-  tell(tab, ["Bridge feast on Sun 7 March"])
+  tab = open_village("Two Bridges")
+  give_finding(tab, ["Bridge feast on Sun 7 March"])
   expect debrief(tab)
     == ["Surer than the tally allows", "Bridge feast", "Saturday market and Bridge feast"]
-  expect tab.count(css(".solved")) == 0
-  tab.click("Change my finding")
-  tell(tab, ["Bridge feast on Sun 7 March", "Saturday market on Sat 6 March"])
+  expect ticks(tab) == 0
+  change_finding(tab, ["Bridge feast on Sun 7 March", "Saturday market on Sat 6 March"])
   expect debrief(tab)[0] == "A sound finding"
 }
 
@@ -35,7 +31,7 @@ test "naming an innocent gathering beside the source is too broad, and earns no 
   give_finding(tab, ["Tuesday market on Tue 9 March", "Wedding on Sun 7 March"])
   expect debrief(tab)
     == ["The tally can narrow it down further", "Wedding and Tuesday market", "Wedding"]
-  expect tab.count(css(".solved")) == 0
+  expect ticks(tab) == 0
 }
 
 test "a finding can't be blank, or name both a gathering and none" {
@@ -61,10 +57,8 @@ test "a form that's left half filled doesn't follow to another village" {
 }
 
 test "the true curves of a lasting source fit, though no gathering does" {
-  tab = open_tab("/")
-  tab.click("Stony Field")
-  tab.click("Give your finding")
-  tell(tab, ["None of them"])
+  tab = open_village("Stony Field")
+  give_finding(tab, ["None of them"])
   expect debrief(tab) == ["A sound finding", "No gathering", "No gathering"]
   tab.click("Show the true curves")
   expect tab.is_visible("People caught it from 5 to 20 March.")
@@ -73,12 +67,10 @@ test "the true curves of a lasting source fit, though no gathering does" {
 }
 
 test "each practice round starts afresh, and starting over stays in the round" {
-  tab = open_tab("/")
-  tab.click("Practice")
+  tab = open_village("Practice")
   tab.type(css("input[type=search]"), "Osei")
   first_tally = tab.texts(css(".days b"))
-  tab.click("Give your finding")
-  tell(tab, ["None of them"])
+  give_finding(tab, ["None of them"])
   tab.click("Next village")
   expect tab.texts(css(".days b")) != first_tally and tab.is_visible("Give your finding")
   expect tab.value(css("input[type=search]")) == ""
@@ -99,49 +91,35 @@ test "a practice round's debrief says where it began, and whether it spread at h
   expect tab.texts(css(".happened")) == ["{happened} within households."]
 }
 
-const wedding = "Wedding on Mon 8 March"
-
-// Practice round 1 came from a water tank, and its true curves' misfit is 23.
-fn open_round_one() -> BrowserTab {
-  tab = open_tab("/")
-  tab.click("Practice")
-  tab.type("Incubation from the handbook", "E. coli O157")
-  tab
-}
-
 test "a finding that fits as well as the truth isn't told that the tally points elsewhere" {
   tab = open_round_one()
-  tab.click("Add a second wave")
   expect tab.texts(css(".verdict b")) == ["Wedding fits best,"]
-  give_finding(tab, [wedding])
-  expect debrief(tab) == ["The tally can't tell these apart", "Wedding", "21", "23"]
+  give_finding(tab, [round_one_wedding])
+  expect debrief(tab) == wedding_fits_as_well
   expect tab.has_text(css("dialog"), "It came from a water tank")
   expect tab.has_text(css("dialog"), "the sick and the well where they went and what they drank")
   expect not tab.has_text(css("dialog"), "The tally supports")
-  expect tab.count(css(".solved")) == 1
+  expect ticks(tab) == 1
 }
 
 test "a finding keeps its mark and misfits once the true curves are shown, and after a reload" {
   tab = open_round_one()
-  tab.click("Add a second wave")
-  give_finding(tab, [wedding])
+  give_finding(tab, [round_one_wedding])
   tab.click("Show the true curves")
   expect tab.has_text(css(".score"), "Misfit 23,")
   tab.reload()
   tab.click("See what happened")
-  expect debrief(tab) == ["The tally can't tell these apart", "Wedding", "21", "23"]
-  expect tab.count(css(".solved")) == 1
+  expect debrief(tab) == wedding_fits_as_well
+  expect ticks(tab) == 1
 
   // Giving it again weighs it against the curves as they are now, under which nothing fits.
-  tab.click("Change my finding")
-  tell(tab, [wedding])
+  change_finding(tab, [round_one_wedding])
   expect debrief(tab) == ["The tally points elsewhere", "Wedding", "No gathering"]
 }
 
 test "backing out of a change keeps the finding, its misfits and its tick" {
   tab = open_round_one()
-  tab.click("Add a second wave")
-  give_finding(tab, [wedding])
+  give_finding(tab, [round_one_wedding])
   tab.click("Show the true curves")
   tab.click("See what happened")
   tab.click("Change my finding")
@@ -152,17 +130,16 @@ test "backing out of a change keeps the finding, its misfits and its tick" {
     else => tab.reload()
   }
 
-  expect tab.count(css(".solved")) == 1
+  expect ticks(tab) == 1
   tab.click("See what happened")
-  expect debrief(tab) == ["The tally can't tell these apart", "Wedding", "21", "23"]
+  expect debrief(tab) == wedding_fits_as_well
 }
 
 test "six points above the truth can't be told apart from it, and seven can" {
   tab = open_round_one()
-  tab.click("Add a second wave")
   tab.press_in("Household gap: whole curve", "right")
   tab.type("Housemates for every 10 first cases", "11")
-  give_finding(tab, [wedding])
+  give_finding(tab, [round_one_wedding])
   expect tab.texts(css("dialog dt"))
     == ["You named", "Your finding's misfit", "The true curves' misfit"]
   expect debrief(tab) == ["The tally can't tell these apart", "Wedding", "29", "23"]
@@ -170,32 +147,29 @@ test "six points above the truth can't be told apart from it, and seven can" {
   tab.press("escape")
   tab.type("Housemates for every 10 first cases", "12")
   tab.click("See what happened")
-  tab.click("Change my finding")
-  tell(tab, [wedding])
+  change_finding(tab, [round_one_wedding])
   expect debrief(tab) == ["The tally points elsewhere", "Wedding", "No gathering", "30", "23"]
   expect tab.has_text(css("dialog"), "the true curves fit better by more than 6 points")
-  expect tab.count(css(".solved")) == 0
+  expect ticks(tab) == 0
 }
 
 test "a finding that the ranking didn't support isn't rescued by later curves" {
-  tab = open_round_one()
+  tab = open_round_with(1, "E. coli O157")
   expect tab.texts(css(".verdict b")) == ["No gathering fits"]
-  give_finding(tab, [wedding])
+  give_finding(tab, [round_one_wedding])
   expect debrief(tab) == ["The tally points elsewhere", "Wedding", "No gathering"]
   tab.press("escape")
   tab.click("Add a second wave")
   tab.click("See what happened")
   expect debrief(tab) == ["The tally points elsewhere", "Wedding", "No gathering"]
-  expect tab.count(css(".solved")) == 0
+  expect ticks(tab) == 0
 }
 
 test "naming more than the ranking supports is still mistaken, and naming none is still sound" {
   tab = open_round_one()
-  tab.click("Add a second wave")
-  give_finding(tab, [wedding, "Cattle market on Thu 4 March"])
+  give_finding(tab, [round_one_wedding, "Cattle market on Thu 4 March"])
   expect debrief(tab) == ["The tally points elsewhere", "Cattle market and Wedding", "No gathering"]
-  tab.click("Change my finding")
-  tell(tab, ["None of them"])
+  change_finding(tab, ["None of them"])
   expect debrief(tab) == ["A sound finding", "No gathering", "No gathering"]
 }
 
@@ -210,14 +184,12 @@ test "a good fit with an incubation that isn't the clinic's is still mistaken" {
 }
 
 test "with the clinic's incubation, Two Bridges' other marks are given without misfits" {
-  tab = open_tab("/")
-  tab.click("Two Bridges")
+  tab = open_village("Two Bridges")
   tab.type("Incubation from the handbook", "Cryptosporidium")
   give_finding(tab, ["Bridge feast on Sun 7 March"])
   both = "Saturday market and Bridge feast"
   expect debrief(tab) == ["Surer than the tally allows", "Bridge feast", both]
-  tab.click("Change my finding")
-  tell(tab, ["Bridge feast on Sun 7 March", "Saturday market on Sat 6 March"])
+  change_finding(tab, ["Bridge feast on Sun 7 March", "Saturday market on Sat 6 March"])
   expect debrief(tab) == ["A sound finding", both, both]
 }
 
@@ -232,13 +204,12 @@ test "a finding that was saved without misfits keeps its mark, though its curves
   expect tab.texts(css(".verdict b")) == ["Wedding fits best,"]
   tab.click("See what happened")
   expect debrief(tab) == ["The tally points elsewhere", "Wedding", "No gathering"]
-  expect tab.count(css(".solved")) == 0
+  expect ticks(tab) == 0
 }
 
 // Round 121 came from a gathering and then spread at home, so with no spread, no gathering fits.
 fn open_round_121() -> BrowserTab {
-  tab = open_round(121)
-  tab.type("Incubation from the handbook", "Shigella")
+  tab = open_round_with(121, "Shigella")
   expect tab.texts(css(".verdict b")) == ["No gathering fits"]
   tab
 }
@@ -249,13 +220,13 @@ test "naming none earns the tick if a lasting source fits as well as the truth, 
   give_finding(tab, ["None of them"])
   expect debrief(tab) == ["The tally can't tell these apart", "No gathering", "16", "16"]
   expect tab.has_text(css("dialog"), "the sick and the well where they went and what they drank")
-  expect tab.count(css(".solved")) == 1
+  expect ticks(tab) == 1
 
   tab.click("Show the true curves")
   tab.reload()
   tab.click("See what happened")
   expect debrief(tab) == ["The tally can't tell these apart", "No gathering", "16", "16"]
-  expect tab.count(css(".solved")) == 1
+  expect ticks(tab) == 1
 }
 
 test "naming none is weighed by the misfit above the chart, up to six points over the truth's" {
@@ -269,25 +240,22 @@ test "naming none is weighed by the misfit above the chart, up to six points ove
   tab.press_in("Exposure: start", "left")
   tab.click("See what happened")
   expect debrief(tab) == ["The tally can't tell these apart", "No gathering", "22", "16"]
-  tab.click("Change my finding")
-  tell(tab, ["None of them"])
+  change_finding(tab, ["None of them"])
   expect debrief(tab) == ["The tally points elsewhere", "No gathering", "Naming feast", "23", "16"]
-  expect tab.count(css(".solved")) == 0
+  expect ticks(tab) == 0
 }
 
 test "naming none in Kiln Hill points elsewhere, and is shown how much better the truth fits" {
-  tab = open_tab("/")
-  tab.click("Kiln Hill")
+  tab = open_village("Kiln Hill")
   tab.type("Incubation from the handbook", "Shigella")
   set_exposure(tab, 4, 6, 17)
   give_finding(tab, ["None of them"])
   expect debrief(tab) == ["The tally points elsewhere", "No gathering", "Naming feast", "50", "17"]
-  expect tab.count(css(".solved")) == 0
+  expect ticks(tab) == 0
 }
 
 test "naming none in Stony Field is sound, and shows no misfits, however the curves fit" {
-  tab = open_tab("/")
-  tab.click("Stony Field")
+  tab = open_village("Stony Field")
   tab.type("Incubation from the handbook", each("Cholera", "Norovirus"))
   if each(false, true) { set_exposure(tab, 5, 11, 20) }
   give_finding(tab, ["None of them"])
@@ -302,43 +270,35 @@ test "naming none keeps its mark if it was saved without misfits, though its cur
   tab.reload()
   tab.click("See what happened")
   expect debrief(tab) == ["The tally points elsewhere", "No gathering", "Naming feast"]
-  expect tab.count(css(".solved")) == 0
-}
-
-fn open_with_spread(round: Int) -> BrowserTab {
-  tab = open_round(round)
-  tab.type("Incubation from the handbook", "E. coli O157")
-  tab.click("Add a second wave")
-  tab
+  expect ticks(tab) == 0
 }
 
 const naming_feast = "Naming feast on Sun 7 March"
 
 test "naming the ranking's best fit isn't too sure, unless the truth fits clearly better" {
-  tab = open_with_spread(49)
+  tab = open_round_with(49, "E. coli O157", has_spread: true)
   expect tab.texts(css(".verdict b")) == ["Naming feast fits best,"]
   give_finding(tab, [naming_feast])
   expect debrief(tab) == ["The tally can't tell these apart", "Naming feast", "27", "21"]
-  expect tab.count(css(".solved")) == 1
+  expect ticks(tab) == 1
 
   tab.press("escape")
   tab.type("Housemates for every 10 first cases", "4")
   tab.click("See what happened")
   expect debrief(tab) == ["The tally can't tell these apart", "Naming feast", "27", "21"]
-  tab.click("Change my finding")
-  tell(tab, [naming_feast])
+  change_finding(tab, [naming_feast])
   both = "Naming feast and Cattle market"
   expect debrief(tab) == ["Surer than the tally allows", "Naming feast", both, "29", "21"]
   expect tab.has_text(css("dialog"), "the true curves fit better by more than 6 points")
-  expect tab.count(css(".solved")) == 0
+  expect ticks(tab) == 0
 }
 
 test "naming both that the ranking leaves unresolved isn't too broad" {
-  tab = open_with_spread(41)
+  tab = open_round_with(41, "E. coli O157", has_spread: true)
   give_finding(tab, ["Wedding on Thu 11 March", "Football final on Fri 12 March"])
   expect debrief(tab)
     == ["The tally can't tell these apart", "Wedding and Football final", "23", "17"]
-  expect tab.count(css(".solved")) == 1
+  expect ticks(tab) == 1
   expect tab.texts(css(".candidate:has(.warning) .similar")).sorted()
     == ["Unresolved against Football final", "Unresolved against Wedding"]
 }
@@ -350,9 +310,9 @@ test "a saved finding that was too sure or too broad gains the tick only by its 
     (41, "[10,11]", "The tally can narrow it down further"),
   )
 
-  tab = open_with_spread(round)
+  tab = open_round_with(round, "E. coli O157", has_spread: true)
   curves = tab.stored(:local, "casebook") else ""
-  for (misfits, expected, figures, ticks) in [
+  for (misfits, expected, figures, tick_count) in [
     ("", headline, "", 0),
     (`"misfits":{"named":28,"truth":21},`, headline, "28 21", 0),
     (`"misfits":{"named":27,"truth":21},`, "The tally can't tell these apart", "27 21", 1),
@@ -364,7 +324,7 @@ test "a saved finding that was too sure or too broad gains the tick only by its 
     )
     tab.reload()
     tab.click("See what happened")
-    expect debrief(tab)[0] == expected and tab.count(css(".solved")) == ticks
+    expect debrief(tab)[0] == expected and ticks(tab) == tick_count
     expect tab.texts(css("dialog dl + dl dd")).join(" ") == figures
   }
 }
@@ -372,11 +332,6 @@ test "a saved finding that was too sure or too broad gains the tick only by its 
 const bridge_feast = "Bridge feast on Sun 7 March"
 const saturday_market = "Saturday market on Sat 6 March"
 const both_suspects = "Saturday market and Bridge feast"
-
-fn change_finding(tab: BrowserTab, choices: [Str]) {
-  tab.click("Change my finding")
-  tell(tab, choices)
-}
 
 test "the interviews settle Two Bridges for the Bridge feast alone, once it's given again" {
   set_time_limit(120s)
@@ -387,16 +342,16 @@ test "the interviews settle Two Bridges for the Bridge feast alone, once it's gi
   ask_the_usual_30(tab)
   tab.click("See what happened")
   expect debrief(tab) == ["Surer than the tally allows", "Bridge feast", both_suspects]
-  expect tab.count(css(".solved")) == 0
+  expect ticks(tab) == 0
 
   change_finding(tab, [bridge_feast])
   expect debrief(tab)
     == ["The interviews settle it", "Bridge feast", both_suspects, "14 yes, 0 no", "3 yes, 11 no"]
-  expect tab.count(css(".solved")) == 1
+  expect ticks(tab) == 1
 
   change_finding(tab, [saturday_market])
   expect debrief(tab) == ["Surer than the tally allows", "Saturday market", both_suspects]
-  expect tab.count(css(".solved")) == 0
+  expect ticks(tab) == 0
   change_finding(tab, [saturday_market, bridge_feast])
   expect debrief(tab) == ["A sound finding", both_suspects, both_suspects]
 }
@@ -407,25 +362,27 @@ const juice =
 
 const next_step = "The next step is to ask the sick and the well which one they went to."
 
-fn story(tab: BrowserTab) -> List<Text> { tab.texts(css("dialog h2, .happened")) }
+fn headline_and_what_happened(tab: BrowserTab) -> List<Text> {
+  tab.texts(css("dialog h2, .happened"))
+}
 
 test "Two Bridges' debrief says to ask the sick and the well, unless the interviews settle it" {
   set_time_limit(120s)
   tab = open_village("Two Bridges")
   ask_the_usual_30(tab)
   give_finding(tab, [bridge_feast])
-  expect story(tab) == ["The interviews settle it", juice]
+  expect headline_and_what_happened(tab) == ["The interviews settle it", juice]
   expect not tab.texts(css("dialog")).join(" ").lower_ascii().contains("ask")
 
   in_full = "{juice} {next_step}"
   change_finding(tab, [saturday_market, bridge_feast])
-  expect story(tab) == ["A sound finding", in_full]
+  expect headline_and_what_happened(tab) == ["A sound finding", in_full]
   change_finding(tab, [saturday_market])
-  expect story(tab) == ["Surer than the tally allows", in_full]
+  expect headline_and_what_happened(tab) == ["Surer than the tally allows", in_full]
   change_finding(tab, [saturday_market, bridge_feast, "Council on Thu 18 March"])
-  expect story(tab) == ["The tally can narrow it down further", in_full]
+  expect headline_and_what_happened(tab) == ["The tally can narrow it down further", in_full]
   change_finding(tab, ["None of them"])
-  expect story(tab) == ["The tally points elsewhere", in_full]
+  expect headline_and_what_happened(tab) == ["The tally points elsewhere", in_full]
 }
 
 test "Two Bridges' debrief keeps its next step when the tally can't tell" {
@@ -435,7 +392,8 @@ test "Two Bridges' debrief keeps its next step when the tally can't tell" {
   tab.visit("/")
   tab.click("Two Bridges")
   tab.click("See what happened")
-  expect story(tab) == ["The tally can't tell these apart", "{juice} {next_step}"]
+  expect headline_and_what_happened(tab)
+    == ["The tally can't tell these apart", "{juice} {next_step}"]
 }
 
 test "a settled finding keeps its counts through more interviews, an Undo and a reload" {
@@ -458,7 +416,7 @@ test "a settled finding keeps its counts through more interviews, an Undo and a 
   tab.click("Undo")
   tab.reload()
   tab.click("See what happened")
-  expect debrief(tab) == settled and tab.count(css(".solved")) == 1
+  expect debrief(tab) == settled and ticks(tab) == 1
 }
 
 test "naming none is still sound in Stony Field, where the interviews point to the water" {

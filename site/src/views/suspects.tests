@@ -1,5 +1,5 @@
 import test_tabs { css, open_tab }
-import ../steps { open_round, open_sparse_round, open_village, set_incubation_to_one_day }
+import ../steps { open_round_with, open_sparse_round, open_village, set_incubation_to_one_day }
 
 with test_tabs
 
@@ -93,8 +93,7 @@ test "a gathering that explains nobody isn't unresolved against others that aren
 }
 
 test "two poor fits that each explain some cases still name each other" {
-  tab = open_round(121)
-  tab.type("Incubation from the handbook", "Shigella")
+  tab = open_round_with(121, "Shigella")
   for (name, misfit, rival) in [
     ("Harvest feast", 49, "Fish market"), ("Fish market", 50, "Harvest feast"),
   ] {

@@ -1,15 +1,17 @@
 import test_tabs { BrowserTab, css, open_tab }
 import ../rules/calendar { Gathering }
 import ../rules/places { Place }
-import ../steps { open_round, open_sparse_round, set_incubation_to_one_day }
+import ../steps {
+  at_the_wedding, open_round, open_sparse_round, set_incubation_to_one_day, untouched,
+}
 
 with test_tabs
 
 test "a gathering on the calendar takes the exposure to its day" {
   tab = open_tab("/")
-  expect tab.is_visible("People caught it from 15 to 18 March.")
+  expect tab.is_visible(untouched)
   tab.click("Wedding, Sun 7 March")
-  expect tab.is_visible("People caught it on Sun 7 March.")
+  expect tab.is_visible(at_the_wedding)
   expect tab.texts(css(".pin.exposed")) == ["Wedding"]
 }
 

@@ -1,5 +1,5 @@
 import test_tabs { BrowserTab, css }
-import ../steps { ask_neighbors, open_round, open_village }
+import ../steps { ask_neighbors, give_and_close, give_finding, open_round, open_village }
 
 with test_tabs
 
@@ -40,8 +40,7 @@ test "the curves, an interview and a finding leave Two Bridges' note as it is" {
   expect tab.texts(css(".watch")) == words
   ask_neighbors(tab, 1)
   expect tab.texts(css(".watch")) == words
-  for step in ["Give your finding", "Bridge feast on Sun 7 March", "Tell them"] { tab.click(step) }
-  tab.press("escape")
+  give_and_close(tab, ["Bridge feast on Sun 7 March"])
   expect tab.texts(css(".watch")) == words
   tab.click("See what happened")
   tab.click("Show the true curves")
@@ -63,7 +62,8 @@ test "one day with no new case is 1 day" {
 test "the note follows the next practice round" {
   tab = open_round(20)
   expect note(tab)[0] == "Keep watching for 9 more days"
-  for step in ["Give your finding", "None of them", "Tell them", "Next village"] { tab.click(step) }
+  give_finding(tab, ["None of them"])
+  tab.click("Next village")
   expect note(tab) == [over, "Wed 24 March", "4 days", "4"]
 }
 
