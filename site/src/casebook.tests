@@ -1,6 +1,9 @@
 import json
 import test_tabs { BrowserTab, css, open_blank_tab, open_tab, role, wait }
 import ./rules/theory { Theory }
+import ./saved_text {
+  open_saved, saved_book, saved_text, sleep_through, store_text, text_for, with_fields,
+}
 import ./steps {
   ask_neighbors, ask_the_usual_30, at_the_wedding, change_finding, curve_of, give_and_close,
   interviews_left, kept_newer, open_round_one, open_village, people_asked, reread_debrief,
@@ -28,7 +31,7 @@ test "the saved text keeps its form, with each field's name and place" {
   give_and_close(tab, ["Saturday market on Sat 6 March", "Bridge feast on Sun 7 March"])
   tab.click("Start over")
   tab.click("Undo")
-  expect tab.stored(:local, "casebook")
+  expect saved_text(tab)
     == `{"work":[["two_bridges",{"guess":{"exposure":{"first":14,"peak":15,"last":17},`
       + `"incubation":{"first":2,"peak":7,"last":10},"has_spread":false,`
       + `"gap":{"first":3,"peak":5,"last":8},"spread_rate":3},`
@@ -37,18 +40,12 @@ test "the saved text keeps its form, with each field's name and place" {
 }
 
 test "saved work that Undo had brought back opens as it was, and its counts carry on" {
-  backing = `"backing":{"sick_yes":14,"sick_no":0,"well_yes":3,"well_no":11}`
-  tab = open_blank_tab()
-  tab.store(
-    :local,
-    "casebook",
-    `{"work":[["two_bridges",{"named":[6],`
-      + backing
-      + `,"asked":{"people":["Malia Moyo"]},`
-      + `"ever_asked":31,"ever_named":2,"named_at":1,"asked_at":31}]]}`,
+  tab = open_saved(
+    :two_bridges,
+    `{"named":[6],"backing":{"sick_yes":14,"sick_no":0,"well_yes":3,"well_no":11},`
+      + `"asked":{"people":["Malia Moyo"]},"ever_asked":31,"ever_named":2,"named_at":1,"asked_at":31}`,
   )
-  tab.visit("/")
-  tab.click("Two Bridges")
+
   expect not tab.is_visible(unreadable) and interviews_left(tab) == "29 left"
   expect tab.texts(css("[role=tab]:has(.solved)")) == ["Two Bridges"]
   both = "Saturday market and Bridge feast"
@@ -57,8 +54,9 @@ test "saved work that Undo had brought back opens as it was, and its counts carr
 
   ask_neighbors(tab, 1)
   expect tab.texts(css("#interview h3")) == ["Paulo Waweru, well"]
-  text = tab.stored(:local, "casebook") else ""
-  expect text.contains(`"ever_asked":32,"ever_named":2,"named_at":1`) and text.contains(backing)
+  text = saved_text(tab)
+  expect text.contains(`"ever_asked":32,"ever_named":2,"named_at":1`)
+  expect text.contains(`"backing":{"sick_yes":14,"sick_no":0,"well_yes":3,"well_no":11}`)
   expect not text.contains("asked_at")
 }
 
@@ -122,8 +120,8 @@ test "two tabs can work on two villages without losing either" {
 test "a saved incubation that breaks the rules is set aside" {
   tab = open_tab("/")
   tab.click("Wedding, Sun 7 March")
-  text = tab.stored(:local, "casebook") else ""
-  tab.store(:local, "casebook", text.replace(`"incubation":{"first":3`, `"incubation":{"first":0`))
+  text = saved_text(tab)
+  store_text(tab, text.replace(`"incubation":{"first":3`, `"incubation":{"first":0`))
   tab.reload()
   expect tab.is_visible(untouched)
 }
@@ -134,8 +132,8 @@ test "the page says that it couldn't read work that was cut off, until new work 
   tab = open_tab("/")
   expect not tab.is_visible(unreadable)
   tab.click("Wedding, Sun 7 March")
-  text = tab.stored(:local, "casebook") else ""
-  tab.store(:local, "casebook", text.first_bytes(text.size / 2))
+  text = saved_text(tab)
+  store_text(tab, text.first_bytes(text.size / 2))
   tab.reload()
   expect tab.is_visible(unreadable) and tab.is_visible(untouched)
 
@@ -149,7 +147,7 @@ test "however saved work is damaged, the page says so and keeps the text" {
   set_time_limit(120s)
   tab = open_round_one()
   give_and_close(tab, [round_one_wedding])
-  text = tab.stored(:local, "casebook") else ""
+  text = saved_text(tab)
   cut_off = [0, 1, text.size / 3, text.size - 1].map(size => Text(text.first_bytes(size)))
   altered = [
     text.replace(`"practice"`, `"atlantis"`),
@@ -162,14 +160,14 @@ test "however saved work is damaged, the page says so and keeps the text" {
   ]
 
   for i, damaged in cut_off + altered {
-    tab.store(:local, "casebook", damaged)
+    store_text(tab, damaged)
     tab.reload()
     expect tab.texts(role(:alert)).has(unreadable)
 
     // Neither waiting nor looking around saves any work.
     wait(1m)
     tab.click("Alder Ford")
-    expect tab.is_visible(unreadable) and tab.stored(:local, "casebook") == damaged
+    expect tab.is_visible(unreadable) and saved_text(tab) == damaged
 
     tab.click("Wedding, Sun 7 March")
     kept_under = if i == 0 { "casebook.unread" } else { "casebook.unread.{i + 1}" }
@@ -182,18 +180,18 @@ test "however saved work is damaged, the page says so and keeps the text" {
 test "a field whose name is garbled reads as never saved, and the other fields are kept" {
   tab = open_round_one()
   give_and_close(tab, [round_one_wedding])
-  text = tab.stored(:local, "casebook") else ""
-  tab.store(:local, "casebook", text.replace(`"named":[7]`, `"nam3d":[7]`))
+  text = saved_text(tab)
+  store_text(tab, text.replace(`"named":[7]`, `"nam3d":[7]`))
   tab.reload()
   expect not tab.is_visible(unreadable) and tab.is_visible("Give your finding")
   tab.click("Add a second wave")
   tab.click("Add a second wave")
-  expect tab.stored(:local, "casebook") == text.replace(`"named":[7],`, "")
+  expect saved_text(tab) == text.replace(`"named":[7],`, "")
 }
 
 test "the notice of damaged work goes when another tab saves, and isn't for the open village" {
   (one, other) = (open_tab("/"), open_tab("/"))
-  one.store(:local, "casebook", "damaged")
+  store_text(one, "damaged")
   one.reload()
   expect one.is_visible(unreadable)
   other.click("Wedding, Sun 7 March")
@@ -247,13 +245,13 @@ test "no change to the curves changes a finding's mark or its misfits" {
   set_time_limit(120s)
   trouble = each(Trouble.nothing, Trouble.asleep, Trouble.storage_full)
   tab = open_round_one()
-  without_finding = tab.stored(:local, "casebook")
+  without_finding = saved_text(tab)
   tab.set_storage_full(trouble == :storage_full)
   if trouble != :asleep { give_and_close(tab, [round_one_wedding]) }
   for control in Control.all {
     // Only a tab that has seen the finding offers the true curves.
     if trouble == :asleep and control != :truth {
-      tab.store(:local, "casebook", without_finding)
+      store_text(tab, without_finding)
       sleep_through(tab, () => give_and_close(tab, [round_one_wedding]))
       expect tab.is_visible("Give your finding")
     }
@@ -263,16 +261,6 @@ test "no change to the curves changes a finding's mark or its misfits" {
     expect tab.texts(css(".curves .hint")) != curves
     expect reread_debrief(tab) == wedding_fits_as_well
   }
-}
-
-// Does the steps, and then leaves things as they'd be if another tab had done them while this one
-// was frozen.
-fn sleep_through(tab: BrowserTab, steps: fn()) {
-  before = tab.stored(:local, "casebook")
-  steps()
-  after = tab.stored(:local, "casebook")
-  tab.store(:local, "casebook", before)
-  tab.store(:local, "casebook", after, is_heard: false)
 }
 
 const at_the_feast = "People caught it on Fri 12 March."
@@ -321,17 +309,13 @@ test "moving the exposure in a sleeping tab keeps a newer incubation" {
   expect curve_of(tab, "Incubation") == "1 day, 2 days, 4 days"
 }
 
-fn saved_book(tab: BrowserTab) -> Casebook {
-  json.decode<Casebook>(tab.stored(:local, "casebook") else "")
-}
-
 fn saved_curves(tab: BrowserTab) -> Theory { saved_book(tab).work_on(:practice).guess }
 
 test "each control in a sleeping tab sets what it's for, and keeps the rest of the newer curves" {
   set_time_limit(120s)
   tab = open_round_one()
   give_and_close(tab, [round_one_wedding])
-  stale = tab.stored(:local, "casebook") else ""
+  stale = saved_text(tab)
   newer = Theory {
     exposure: Curve(20, 22, 25),
     incubation: Curve(9, 10, 12),
@@ -340,14 +324,14 @@ test "each control in a sleeping tab sets what it's for, and keeps the rest of t
     spread_rate: 15,
   }
 
-  missed = stale.replace(json.encode(saved_curves(tab)), json.encode(newer))
+  missed = with_fields(stale, json.fill(`{"guess": ?}`, newer))
   for control in Control.all {
-    tab.store(:local, "casebook", stale)
+    store_text(tab, stale)
     use_control(tab, control)
     awake = saved_curves(tab)
 
-    tab.store(:local, "casebook", stale)
-    tab.store(:local, "casebook", missed, is_heard: false)
+    store_text(tab, stale)
+    store_text(tab, missed, is_heard: false)
     use_control(tab, control)
     expect saved_curves(tab) == match control {
       :exposure | :pin | :ranking => Theory { ..newer, exposure: awake.exposure }
@@ -383,10 +367,10 @@ test "a tab that slept through a new round catches up, and leaves that round's w
     give_and_close(tab, ["None of them"])
   })
 
-  newer = tab.stored(:local, "casebook")
+  newer = saved_text(tab)
   expect tab.has_text(css(".story"), "Practice round 1.")
   make_move(tab, move)
-  expect tab.stored(:local, "casebook") == newer
+  expect saved_text(tab) == newer
   expect tab.has_text(css(".story"), "Practice round 2.")
   expect tab.is_visible("Practice is now on round 2, so nothing was changed.")
 }
@@ -440,7 +424,7 @@ test "Undo brings back the finding, and the curves unless another tab has set th
   if other_tab != :idle {
     at = if other_tab == :in_another_village { Place.kiln_hill } else { Place.practice }
     _ = book.apply(at, 1, :move_curves(:incubation(Curve.on(9))))
-    tab.store(:local, "casebook", json.encode(book), is_heard: other_tab != :slept_through)
+    store_text(tab, json.encode(book), is_heard: other_tab != :slept_through)
   }
 
   if moves_here_too { use_control(tab, :exposure) }
@@ -467,7 +451,7 @@ test "a half-filled form doesn't follow another tab into the next round" {
   tab.click("Give your finding")
   tab.click("Wedding on Mon 8 March")
   expect not tab.is_disabled("Tell them")
-  tab.store(:local, "casebook", `{"work":[["practice",{"round":2}]]}`)
+  store_text(tab, text_for(:practice, `{"round":2}`))
   expect tab.has_text(css(".story"), "Practice round 2.")
   expect tab.is_disabled("Tell them")
 }

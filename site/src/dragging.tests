@@ -1,4 +1,5 @@
 import test_tabs { BrowserTab, css, open_tab }
+import ./saved_text { store_text }
 import ./steps { curve_of, lane, x_of }
 
 with test_tabs
@@ -95,7 +96,7 @@ test "a click above a number on the incubation's scale brings the peak to that n
 
 test "a drag goes on when its first move takes away the notice of damaged work" {
   tab = open_tab("/")
-  tab.store(:local, "casebook", "damaged")
+  store_text(tab, "damaged")
   tab.reload()
   expect tab.count(css(".alert")) == 1
   top = tab.bounding_box(lane).y

@@ -1,6 +1,8 @@
 // Steps and questions that several page tests share.
-import test_tabs { BrowserTab, css, open_blank_tab, open_tab }
+import json
+import test_tabs { BrowserTab, css, open_tab }
 import ./rules/calendar { march }
+import ./saved_text { open_saved }
 
 pub const lane = css(".lane.exposure")
 
@@ -15,11 +17,7 @@ pub fn open_village(title: Str) -> BrowserTab {
 }
 
 pub fn open_round(round: Int) -> BrowserTab {
-  tab = open_blank_tab()
-  tab.store(:local, "casebook", `{"work":[["practice",{"round":` + "{round}" + `}]]}`)
-  tab.visit("/")
-  tab.click("Practice")
-  tab
+  open_saved(:practice, json.fill(`{"round": ?}`, round))
 }
 
 pub fn open_round_with(round: Int, illness: Str, has_spread: Bool = false) -> BrowserTab {

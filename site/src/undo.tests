@@ -1,4 +1,5 @@
 import test_tabs { BrowserTab, css, open_tab }
+import ./saved_text { open_saved }
 import ./steps {
   at_the_wedding, give_and_close, interviews_left, kept_newer, people_asked, reread_debrief, ticks,
 }
@@ -86,10 +87,10 @@ test "an Undo that cleared no interviews brings back the curves, and says that i
 
 test "work that was saved with no count of findings is older than what's done next" {
   is_oldest_first = each(true, false)
-  tab = open_tab("/")
-  saved = `{"named":[2],"round":1,"asked":{"people":["Sami Toure"]},"ever_asked":4}`
-  tab.store(:local, "casebook", `{"work":[["alder_ford",` + saved + "]]}")
-  tab.reload()
+  tab = open_saved(
+    :alder_ford,
+    `{"named":[2],"round":1,"asked":{"people":["Sami Toure"]},"ever_asked":4}`,
+  )
   expect reread_debrief(tab)[1] == "Council" and names_asked(tab) == ["Sami Toure"]
 
   tab.press_in("Start over", "enter")

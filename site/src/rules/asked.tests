@@ -31,7 +31,7 @@ test "all 30 interviews can go to the well, and then nobody more is asked" (plac
   expect asked.after(:in_notebook(village.reports[0].person), village) == asked
 }
 
-fn saved(people: List<Text>) -> Text { `{"people":` + json.encode(people) + "}" }
+fn saved(people: List<Text>) -> Text { json.fill(`{"people": ?}`, people) }
 
 test "a saved list that has someone twice, or more than 30, can't be read" {
   expect json.try_decode<Asked>(saved(List.filled_by(30, i => "Person {i}"))) is not none

@@ -1,4 +1,5 @@
-import test_tabs { BrowserTab, css, open_blank_tab, open_tab }
+import test_tabs { BrowserTab, css, open_tab }
+import ../saved_text { open_saved, saved_text, store_text, with_fields }
 import ../steps {
   ask_neighbors, ask_the_usual_30, change_finding, debrief, give_finding, open_round,
   open_round_one, open_round_with, open_village, round_one_wedding, set_exposure, ticks,
@@ -194,13 +195,13 @@ test "with the clinic's incubation, Two Bridges' other marks are given without m
 }
 
 test "a finding that was saved without misfits keeps its mark, though its curves fit" {
-  saved = `{"work":[["practice",{"guess":{"exposure":{"first":14,"peak":15,"last":17},`
-    + `"incubation":{"first":2,"peak":4,"last":8},"has_spread":true,`
-    + `"gap":{"first":3,"peak":5,"last":8},"spread_rate":3},"named":[7],"round":1}]]}`
-  tab = open_blank_tab()
-  tab.store(:local, "casebook", saved)
-  tab.visit("/")
-  tab.click("Practice")
+  tab = open_saved(
+    :practice,
+    `{"guess":{"exposure":{"first":14,"peak":15,"last":17},`
+      + `"incubation":{"first":2,"peak":4,"last":8},"has_spread":true,`
+      + `"gap":{"first":3,"peak":5,"last":8},"spread_rate":3},"named":[7],"round":1}`,
+  )
+
   expect tab.texts(css(".verdict b")) == ["Wedding fits best,"]
   tab.click("See what happened")
   expect debrief(tab) == ["The tally points elsewhere", "Wedding", "No gathering"]
@@ -265,8 +266,7 @@ test "naming none in Stony Field is sound, and shows no misfits, however the cur
 test "naming none keeps its mark if it was saved without misfits, though its curves fit" {
   tab = open_round_121()
   set_exposure(tab, 12, 12, 23)
-  saved = tab.stored(:local, "casebook") else ""
-  tab.store(:local, "casebook", saved.replace(`"round":121`, `"named":[],"round":121`))
+  store_text(tab, with_fields(saved_text(tab), `{"named":[]}`))
   tab.reload()
   tab.click("See what happened")
   expect debrief(tab) == ["The tally points elsewhere", "No gathering", "Naming feast"]
@@ -306,22 +306,18 @@ test "naming both that the ranking leaves unresolved isn't too broad" {
 test "a saved finding that was too sure or too broad gains the tick only by its saved misfits" {
   set_time_limit(120s)
   (round, named, headline) = each(
-    (49, "[6]", "Surer than the tally allows"),
-    (41, "[10,11]", "The tally can narrow it down further"),
+    (49, `{"named":[6]}`, "Surer than the tally allows"),
+    (41, `{"named":[10,11]}`, "The tally can narrow it down further"),
   )
 
   tab = open_round_with(round, "E. coli O157", has_spread: true)
-  curves = tab.stored(:local, "casebook") else ""
+  unweighed = with_fields(saved_text(tab), named)
   for (misfits, expected, figures, tick_count) in [
-    ("", headline, "", 0),
-    (`"misfits":{"named":28,"truth":21},`, headline, "28 21", 0),
-    (`"misfits":{"named":27,"truth":21},`, "The tally can't tell these apart", "27 21", 1),
+    (`{}`, headline, "", 0),
+    (`{"misfits":{"named":28,"truth":21}}`, headline, "28 21", 0),
+    (`{"misfits":{"named":27,"truth":21}}`, "The tally can't tell these apart", "27 21", 1),
   ] {
-    tab.store(
-      :local,
-      "casebook",
-      curves.replace(`"round"`, `"named":` + named + "," + misfits + `"round"`),
-    )
+    store_text(tab, with_fields(unweighed, misfits))
     tab.reload()
     tab.click("See what happened")
     expect debrief(tab)[0] == expected and ticks(tab) == tick_count
@@ -386,11 +382,7 @@ test "Two Bridges' debrief says to ask the sick and the well, unless the intervi
 }
 
 test "Two Bridges' debrief keeps its next step when the tally can't tell" {
-  tab = open_blank_tab()
-  work = `{"named":[5],"misfits":{"named":20,"truth":20}}`
-  tab.store(:local, "casebook", `{"work":[["two_bridges",` + work + `]]}`)
-  tab.visit("/")
-  tab.click("Two Bridges")
+  tab = open_saved(:two_bridges, `{"named":[5],"misfits":{"named":20,"truth":20}}`)
   tab.click("See what happened")
   expect headline_and_what_happened(tab)
     == ["The tally can't tell these apart", "{juice} {next_step}"]
