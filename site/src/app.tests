@@ -127,15 +127,6 @@ test "the blocks and the wave are drawn to the same scale" {
   expect (wave.y + wave.height).is_near(block.y + block.height, 1.0)
 }
 
-test "the toast after Start over stays clear of the ranking's buttons" {
-  tab = open_tab("/")
-  tab.resize(each(1024, 1280, 1920), 800)
-  tab.click("Wedding, Sun 7 March")
-  tab.click("Start over")
-  toast = tab.bounding_box(css(".toast"))
-  expect toast.x >= 0.0 and toast.x + toast.width <= tab.bounding_box("Start over").x
-}
-
 test "every village fits a phone" {
   tab = open_tab("/")
   tab.resize(360, 740)

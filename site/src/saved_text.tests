@@ -2,11 +2,16 @@
 import json
 import test_tabs { BrowserTab, open_blank_tab }
 import ./rules/places { Place }
+import ./rules/theory { Theory }
 import ./rules/work { Casebook }
+
+pub const unreadable = "Your saved work couldn't be read, so the villages start afresh."
 
 pub fn saved_text(tab: BrowserTab) -> Text { tab.stored(:local, "casebook") else "" }
 
 pub fn saved_book(tab: BrowserTab) -> Casebook { json.decode<Casebook>(saved_text(tab)) }
+
+pub fn saved_practice_curves(tab: BrowserTab) -> Theory { saved_book(tab).work_on(:practice).guess }
 
 // The page takes this for another tab's save, or if it isn't heard, misses it as a frozen tab
 // would.

@@ -6,9 +6,11 @@ import ./saved_text { open_saved }
 
 pub const lane = css(".lane.exposure")
 
-// What the page says of the exposure before it's moved, and on Alder Ford's wedding.
+// What the page says of the exposure before it's moved, on Alder Ford's Wedding, and on round 1's
+// Harvest feast.
 pub const untouched = "People caught it from 15 to 18 March."
 pub const at_the_wedding = "People caught it on Sun 7 March."
+pub const at_the_feast = "People caught it on Fri 12 March."
 
 pub fn open_village(title: Str) -> BrowserTab {
   tab = open_tab("/")
@@ -70,6 +72,38 @@ pub fn set_exposure(tab: BrowserTab, start: Int, peak: Int, end: Int) {
     days = march(date) - day
     for _ in 0..days.abs() {
       tab.press_in(handle, if days < 0 { "left" } else { "right" })
+    }
+  }
+}
+
+// Each kind of control that changes the curves.
+pub type Control =
+  | exposure
+  | incubation
+  | gap
+  | handbook
+  | rate
+  | spread
+  | pin
+  | ranking
+  | map
+  | truth
+
+// The labels are those of `open_round_one`.
+pub fn use_control(tab: BrowserTab, control: Control) {
+  match control {
+    :exposure => tab.press_in("Exposure: whole curve", "left")
+    :incubation => tab.press_in("Incubation: whole curve", "right")
+    :gap => tab.press_in("Household gap: whole curve", "right")
+    :handbook => tab.type("Incubation from the handbook", "Shigella")
+    :rate => tab.type("Housemates for every 10 first cases", "12")
+    :spread => tab.click("Add a second wave")
+    :pin => tab.click("Harvest feast, Fri 12 March")
+    :ranking => tab.click(css(".ranking li:last-child button"))
+    :map => tab.click(css(`[data-tip^="Wed 3 March + 7 days"]`))
+    :truth => {
+      tab.click("See what happened")
+      tab.click("Show the true curves")
     }
   }
 }
