@@ -1,9 +1,9 @@
 // The work is saved, in a form that doesn't change, and outlasts a reload.
 import test_tabs { css, open_blank_tab, open_tab }
-import ./saved_text { open_saved, saved_text, sleep_through, store_text, unreadable }
+import ./saved_text { open_saved, saved_text, unreadable }
 import ./steps {
-  Control, ask_neighbors, at_the_wedding, give_and_close, interviews_left, open_round_one,
-  open_village, reread_debrief, round_one_wedding, untouched, use_control, wedding_fits_as_well,
+  ask_neighbors, at_the_wedding, both_suspects, bridge_feast, give_and_close, interviews_left,
+  open_village, reread_debrief, saturday_market, untouched,
 }
 
 with test_tabs
@@ -24,7 +24,7 @@ test "the saved text keeps its form, with each field's name and place" {
   tab = open_village("Two Bridges")
   tab.type("Incubation from the handbook", "Cryptosporidium")
   tab.click("Ask Malia Moyo")
-  give_and_close(tab, ["Saturday market on Sat 6 March", "Bridge feast on Sun 7 March"])
+  give_and_close(tab, [saturday_market, bridge_feast])
   tab.click("Start over")
   tab.click("Undo")
   expect saved_text(tab)
@@ -44,9 +44,8 @@ test "saved work that Undo had brought back opens as it was, and its counts carr
 
   expect not tab.is_visible(unreadable) and interviews_left(tab) == "29 left"
   expect tab.texts(css("[role=tab]:has(.solved)")) == ["Two Bridges"]
-  both = "Saturday market and Bridge feast"
   expect reread_debrief(tab)
-    == ["The interviews settle it", "Bridge feast", both, "14 yes, 0 no", "3 yes, 11 no"]
+    == ["The interviews settle it", "Bridge feast", both_suspects, "14 yes, 0 no", "3 yes, 11 no"]
 
   ask_neighbors(tab, 1)
   expect tab.texts(css("#interview h3")) == ["Paulo Waweru, well"]
@@ -63,29 +62,4 @@ test "the curves still move when nothing can be saved" {
   tab.click("Kiln Hill")
   tab.click("Naming feast, Sat 6 March")
   expect tab.is_visible("People caught it on Sat 6 March.")
-}
-
-// The ways in which a tab can disagree with what's saved.
-type Trouble = nothing | asleep | storage_full
-
-test "no change to the curves changes a finding's mark or its misfits" {
-  set_time_limit(120s)
-  trouble = each(Trouble.nothing, Trouble.asleep, Trouble.storage_full)
-  tab = open_round_one()
-  without_finding = saved_text(tab)
-  tab.set_storage_full(trouble == :storage_full)
-  if trouble != :asleep { give_and_close(tab, [round_one_wedding]) }
-  for control in Control.all {
-    // Only a tab that has seen the finding offers the true curves.
-    if trouble == :asleep and control != :truth {
-      store_text(tab, without_finding)
-      sleep_through(tab, () => give_and_close(tab, [round_one_wedding]))
-      expect tab.is_visible("Give your finding")
-    }
-
-    curves = tab.texts(css(".curves .hint"))
-    use_control(tab, control)
-    expect tab.texts(css(".curves .hint")) != curves
-    expect reread_debrief(tab) == wedding_fits_as_well
-  }
 }

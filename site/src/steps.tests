@@ -12,6 +12,11 @@ pub const untouched = "People caught it from 15 to 18 March."
 pub const at_the_wedding = "People caught it on Sun 7 March."
 pub const at_the_feast = "People caught it on Fri 12 March."
 
+// The two gatherings that Two Bridges' tally supports, as the form and the debrief give them.
+pub const saturday_market = "Saturday market on Sat 6 March"
+pub const bridge_feast = "Bridge feast on Sun 7 March"
+pub const both_suspects = "Saturday market and Bridge feast"
+
 pub fn open_village(title: Str) -> BrowserTab {
   tab = open_tab("/")
   tab.click(title)
@@ -41,6 +46,13 @@ pub const wedding_fits_as_well: List<Text> = [
   "21",
   "23",
 ]
+
+// Round 121 came from a gathering and then spread at home, so with no spread, no gathering fits.
+pub fn open_round_121() -> BrowserTab {
+  tab = open_round_with(121, "Shigella")
+  expect tab.texts(css(".verdict b")) == ["No gathering fits"]
+  tab
+}
 
 // Practice round 847 has seven cases and three missing days, so a close fit is 31 or less. Its
 // source was the Cattle market, and the day after that wasn't counted.
