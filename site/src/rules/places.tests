@@ -53,8 +53,9 @@ fn checksum(villages: [Village]) -> u32 {
   crc.crc32(0, text)
 }
 
-// A class shares these, and saved work refers to them.
-test "the villages and the practice rounds stay as they were before there were interviews" {
+// A class shares a round by its number, and saved work has only that number and not the village. So
+// a change to how villages are made up, even one more random draw, would swap the tally under both.
+test "the villages and the practice rounds never change their notebooks, misfits or rankings" {
   expect checksum(Place.all[..5].map(place => place.village())) == 92869141
   expect checksum(List.filled_by(200, i => practice_village(i + 1))) == 1524622411
 }

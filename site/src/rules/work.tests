@@ -38,7 +38,7 @@ test "two fresh starts that are undone in either order leave the newest intervie
   expect count_asked(book) == if between == 0 { 2 } else { between }
 }
 
-test "work that was saved before there were interviews has nobody asked" {
+test "saved work that has no field for interviews has nobody asked" {
   book = json.decode<Casebook>(`{"work":[["two_bridges",{"named":[6],"round":1}]]}`)
   expect book.work_on(:two_bridges).asked.left() == 30
   expect book.mark_for(:two_bridges) == Mark.too_sure(none)

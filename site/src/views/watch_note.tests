@@ -109,12 +109,16 @@ test "all of the note shows, just above the chart, from 360 pixels up" {
   expect_a_legible_note(if each(true, false) { open_village("Kiln Hill") } else { open_round(24) })
 }
 
-// It was 365.2 pixels before there was a note.
-test "on a phone, the note doesn't push the incubation curve further from the chart's days" {
+// Someone who drags the incubation curve on a phone has to see the chart's wave move. This is the
+// height in pixels of what belongs between them, which is mainly the calendar and the exposure.
+const room_below_the_dates = 365.2
+
+test "on a phone, the note takes no room between the chart and the incubation curve" {
   tab = open_village("Kiln Hill")
   tab.resize(360, 740)
   dates = tab.bounding_box(css(".dates"))
-  expect tab.bounding_box(css(".lane.incubation")).y - (dates.y + dates.height) <= 365.2
+  expect tab.bounding_box(css(".lane.incubation")).y - (dates.y + dates.height)
+    <= room_below_the_dates
 }
 
 test "on a laptop, the note leaves the curves and the finding's button on the first screen" {
