@@ -28,7 +28,7 @@ live work = @saved.value.work_on(@place)
 
 pub live round = @work.round
 pub live guess = @work.guess
-pub live named = @work.named
+pub live named = @work.finding.named
 pub live asked = @work.asked
 pub live is_before_first_drag = @guess == first_guess and @named is none
 pub live is_untouched = @is_before_first_drag and @asked.people.is_empty()

@@ -13,6 +13,11 @@ import ./village { Village }
 pub data Misfits { named: Size, truth: Size }
 Misfits is Json
 
+// `named` has the days of the gatherings that the volunteer named, or is none until they've given a
+// finding. The figures are noted at that moment, so that no later curve or interview can change the
+// mark. Damaged work can have figures but no `named`, and they're then kept but never shown.
+pub data Finding { named: List<Day>? = none, misfits: Misfits? = none, backing: Counts? = none }
+
 // A mark without a tick has misfits if the finding followed the ranking, but the truth fits better.
 pub type Mark =
   | sound
@@ -21,6 +26,17 @@ pub type Mark =
   | too_sure(Misfits?)
   | too_broad(Misfits?)
   | mistaken(Misfits?)
+
+// `seen` and `heard` are the curves and the interviews that the volunteer was looking at.
+pub fn Finding.new(named: [Day], seen: Theory, heard: Asked, village: Village) -> Finding {
+  Finding {
+    named,
+    misfits: weigh(named, seen, village),
+    backing: backing_for(named, heard, village),
+  }
+}
+
+pub fn Finding.is_given(self) -> Bool { @named is not none }
 
 pub fn Mark.earns_tick(self) -> Bool { self is :sound | :settled(_) | :fits_as_well(_) }
 

@@ -1,7 +1,7 @@
 // A proof that no order of Undos loses a village's latest finding or its latest interviews.
 import ./places { Place }
 import ./theory { Theory }
-import ./work { Step, Work, has_same_finding }
+import ./work { Step, Work }
 
 // What can happen within a round. Any Undo that's waiting may be pressed, once.
 pub type Event = step(Step) | undo(which: Int, replaceable: Theory)
@@ -14,7 +14,7 @@ spec data History { work: Work, waiting: [Work], latest: Work }
 
 // `start` is a new round, or any other work that no Undo has brought anything back to.
 pub proof fn undoing_all_leaves_the_latest(start: Work, events: [Event], place: Place, kind: Kind) {
-  require start.named_at is none and start.asked_at is none
+  require start.finding_numbers.restored is none and start.interview_numbers.restored is none
 
   spec end = history(start, events, place, kind)
   claim if end.waiting.size == 0 and has(end.latest, kind) { has_same(end.work, end.latest, kind) }
@@ -59,19 +59,19 @@ spec fn is_new(before: Work, step: Step, after: Work, kind: Kind) -> Bool {
 }
 
 spec fn has(work: Work, kind: Kind) -> Bool {
-  if kind == :finding { work.named is not none } else { work.asked.people.size > 0 }
+  if kind == :finding { work.finding.named is not none } else { work.asked.people.size > 0 }
 }
 
 spec fn has_same(one: Work, other: Work, kind: Kind) -> Bool {
-  if kind == :finding { has_same_finding(one, other) } else { one.asked == other.asked }
+  if kind == :finding { one.finding == other.finding } else { one.asked == other.asked }
 }
 
 spec fn number(work: Work, kind: Kind) -> Int {
-  if kind == :finding { work.finding_number() } else { work.interview_number() }
+  if kind == :finding { work.finding_numbers.in_place() } else { work.interview_numbers.in_place() }
 }
 
 spec fn count(work: Work, kind: Kind) -> Int {
-  if kind == :finding { work.ever_named } else { work.ever_asked }
+  if kind == :finding { work.finding_numbers.count } else { work.interview_numbers.count }
 }
 
 // The latest is in place or waiting, and it alone has the highest number.
@@ -95,7 +95,7 @@ spec fn is_in_order(work: Work, latest: Work, top: Int, kind: Kind) -> Bool {
 }
 
 proof fn latest_is_never_lost(start: Work, events: [Event], place: Place, kind: Kind) {
-  require start.named_at is none and start.asked_at is none
+  require start.finding_numbers.restored is none and start.interview_numbers.restored is none
   claim holds_latest(history(start, events, place, kind), kind)
 
   if events.last() is some(last) {

@@ -1,3 +1,5 @@
+import ./finding { Misfits }
+
 type Steps = List<(Place, Step)> where it.size <= 12
 
 test "any work reads back from storage as it was saved" (steps: Steps) {
@@ -64,7 +66,12 @@ test "each Undo keeps the later work, and all of them leave the latest" (moves: 
       :give(is_sound) => {
         named = if is_sound { village.fair_suspects().map(it => it.day) } else { [i] }
         _ = take_step(edit book, :give_finding(named, village.truth, Asked()))
-        in_place.finding = Given { at: i + 1, named, misfits: book.work_on(:practice).misfits }
+        in_place.finding = Given {
+          at: i + 1,
+          named,
+          misfits: book.work_on(:practice).finding.misfits,
+        }
+
         latest.finding = in_place.finding
       }
       :ask(choice) => {
@@ -93,11 +100,12 @@ test "each Undo keeps the later work, and all of them leave the latest" (moves: 
     }
 
     work = book.work_on(:practice)
-    expect (work.named, work.misfits) == (in_place.finding.named, in_place.finding.misfits)
+    expect (work.finding.named, work.finding.misfits)
+      == (in_place.finding.named, in_place.finding.misfits)
     expect work.asked.people == in_place.interviews.people
     book = json.decode<Casebook>(json.encode(book))
   }
 
-  expect toasts.is_empty() and book.work_on(:practice).named == latest.finding.named
+  expect toasts.is_empty() and book.work_on(:practice).finding.named == latest.finding.named
   expect book.work_on(:practice).asked.people == latest.interviews.people
 }
