@@ -9,7 +9,7 @@ import ./rules/fit { Fit }
 import ./rules/places { Place }
 import ./rules/ranking { rank }
 import ./rules/theory { Change, Part, Theory }
-import ./rules/work { Casebook, Step, Work, first_guess }
+import ./rules/work { Casebook, Outcome, Step, Work, first_guess }
 
 live saved = storage.slot("casebook", Casebook())
 
@@ -56,11 +56,11 @@ pub fn change_guess(change: Change) {
 
 // Returns true if there are answers to show for it.
 pub fn ask(whom: Whom) -> Bool {
-  before = save(@place, @round, :ask(whom)) else return false
-  if whom is :in_notebook(person) and before.asked.people.has(person) {
+  asked_before = save(@place, @round, :ask(whom))?.before.asked else return false
+  if whom is :in_notebook(person) and asked_before.people.has(person) {
     toasts.show("{person} has already been asked in another tab.")
     @reread = person
-  } else if before.asked.left() == 0 {
+  } else if asked_before.left() == 0 {
     toasts.show("No interviews are left.")
     return false
   } else {
@@ -91,7 +91,7 @@ pub action start_over() {
   overlap if running
 
   at = @place
-  cleared = save(at, @round, :start_over) else return
+  cleared = save(at, @round, :start_over)?.before else return
   @own_curves[at] = first_guess
   if await toasts.show_with_button("Your work on {at.title} was cleared.", "Undo") {
     undo_start_over(at, cleared)
@@ -100,26 +100,26 @@ pub action start_over() {
 
 fn undo_start_over(at: Place, cleared: Work) {
   own = @own_curves.get(at) else panic("starting over notes the curves")
-  before = save(at, cleared.round, :undo_start_over(cleared, own)) else return
-  if before.guess == own {
-    @own_curves[at] = cleared.guess
-  } else {
+  kept = save(at, cleared.round, :undo_start_over(cleared, own))?.kept else return
+  if kept.curves {
     toasts.show("Another tab has set the curves on {at.title} since, so they were kept.")
+  } else {
+    @own_curves[at] = cleared.guess
   }
 
-  if before.has_newer_interviews(cleared) {
+  if kept.interviews {
     toasts.show("Someone has been asked in {at.title} since, so the newer interviews were kept.")
   }
 }
 
 // The step is taken on the newest saved work, and not on this tab's copy, since a tab that the
 // browser has frozen misses what the others save.
-fn save(at: Place, seen_round: Int, step: Step) -> Work? {
-  before = @saved.change(it => it.apply(at, seen_round, step))
-  if before is none {
+fn save(at: Place, seen_round: Int, step: Step) -> Outcome? {
+  outcome = @saved.change(it => it.apply(at, seen_round, step))
+  if outcome is none {
     now = @saved.value.work_on(at).round
     toasts.show("{at.title} is now on round {now}, so nothing was changed.")
   }
 
-  before
+  outcome
 }

@@ -48,7 +48,7 @@ spec fn next(past: History, event: Event, place: Place, kind: Kind) -> History {
 }
 
 // To a proof this is none if the step panics, which leaves the work as it was.
-fn outcome(work: Work, step: Step, place: Place) -> Work? { work.after(step, place) }
+fn outcome(work: Work, step: Step, place: Place) -> Work? { work.after(step, place).0 }
 
 spec fn is_new(before: Work, step: Step, after: Work, kind: Kind) -> Bool {
   if kind == :finding {

@@ -9,6 +9,7 @@ import ./places { Place }
 import ./ranking { rank, suspects }
 import ./saved_work { SavedWork }
 import ./theory { Change, Theory }
+import ./village { Village }
 
 // This is wrong for each village of the course, so that there's something to drag. It happens to
 // fit about one practice round in thirty.
@@ -37,6 +38,12 @@ pub type Step =
   | undo_start_over(cleared: Work, replaceable: Theory)
   | next_round
 
+// What an Undo left in place because it was newer, which the volunteer is then told.
+pub data Kept { curves: Bool = false, interviews: Bool = false }
+
+// The work as it was before a step, and for an Undo, what it kept.
+pub data Outcome { before: Work, kept: Kept }
+
 // `work` is private, so that other files can only change it by a Step.
 pub type Casebook { work: Map<Place, SavedWork> = Map() }
 pub Casebook is Json
@@ -57,11 +64,13 @@ pub fn Casebook.mark_for(self, place: Place) -> Mark? {
 }
 
 // `round` is the one that the volunteer was looking at, which may be over if their tab was asleep.
-// This returns the work as it was before the step, or none if the step was for another round.
-pub fn Casebook.apply(edit self, place: Place, round: Int, step: Step) -> Work? {
+// This returns none if the step was for another round.
+pub fn Casebook.apply(edit self, place: Place, round: Int, step: Step) -> Outcome? {
   spec was = old @work_on(place)
   claim if was.round == round {
-    result == was and @work_on(place) == was.after(step, place)
+    result is some(outcome)
+      and outcome.before == was
+      and (@work_on(place), outcome.kept) == was.after(step, place)
   } else {
     result is none and identical(self, old self)
   }
@@ -77,44 +86,30 @@ pub fn Casebook.apply(edit self, place: Place, round: Int, step: Step) -> Work? 
 
   before = @work_on(place)
   if before.round != round { return none }
-  @work[place] = SavedWork(before.after(step, place))
-  before
+  (after, kept) = before.after(step, place)
+  @work[place] = SavedWork(after)
+  Outcome { before, kept }
 }
 
-// Whether this has a finding that was given after the one in `cleared`.
-fn Work.has_newer_finding(self, cleared: Work) -> Bool {
-  @finding.is_given() and @finding_numbers.is_newer_than(cleared.finding_numbers)
-}
-
-// Whether this has an interview that was held after those in `cleared`, or if there were none,
-// after it was cleared.
-pub fn Work.has_newer_interviews(self, cleared: Work) -> Bool {
-  claim result
-    == (@asked.people.size > 0
-      and (@interview_numbers.restored is none
-        or @interview_numbers.in_place() > cleared.interview_numbers.in_place()))
-
-  not @asked.people.is_empty() and @interview_numbers.is_newer_than(cleared.interview_numbers)
-}
-
-pub fn Work.after(self, step: Step, place: Place) -> Work {
+pub fn Work.after(self, step: Step, place: Place) -> (Work, Kept) {
+  spec work = result.0
   claim match step {
-    :move_curves(change) => result.guess == @guess.after(change) and result.finding == @finding
-    :ask(_) => result.guess == @guess and result.finding == @finding
-    :give_finding(named, seen, heard) => result.guess == @guess
-      and result.finding.named == named
-      and result.finding.misfits == weigh(named, seen, place.village(round: @round))
-      and result.finding.backing == backing_for(named, heard, place.village(round: @round))
-    :start_over | :next_round => result.guess == first_guess
-      and result.finding == Finding { named: none, misfits: none, backing: none }
+    :move_curves(change) => work.guess == @guess.after(change) and work.finding == @finding
+    :ask(_) => work.guess == @guess and work.finding == @finding
+    :give_finding(named, seen, heard) => work.guess == @guess
+      and work.finding.named == named
+      and work.finding.misfits == weigh(named, seen, place.village(round: @round))
+      and work.finding.backing == backing_for(named, heard, place.village(round: @round))
+    :start_over | :next_round => work.guess == first_guess
+      and work.finding == Finding { named: none, misfits: none, backing: none }
     :undo_start_over(cleared, replaceable) => {
       keeps_finding = @has_newer_finding(cleared) or cleared.finding.named is none
-      result.finding == (if keeps_finding { @finding } else { cleared.finding })
-        and result.guess == if @guess == replaceable { cleared.guess } else { @guess }
+      work.finding == (if keeps_finding { @finding } else { cleared.finding })
+        and work.guess == if @guess == replaceable { cleared.guess } else { @guess }
     }
   }
 
-  claim result.asked == match step {
+  claim work.asked == match step {
     :ask(whom) => @asked.after(whom, place.village(round: @round))
     :start_over | :next_round => Asked()
     :undo_start_over(cleared, _) => if @has_newer_interviews(cleared) or cleared.asked == Asked() {
@@ -125,8 +120,8 @@ pub fn Work.after(self, step: Step, place: Place) -> Work {
     else => @asked
   }
 
-  claim result.interview_numbers.count == match step {
-    :ask(_) => @interview_numbers.count + result.asked.people.size - @asked.people.size
+  claim work.interview_numbers.count == match step {
+    :ask(_) => @interview_numbers.count + work.asked.people.size - @asked.people.size
     :next_round => 0
     else => @interview_numbers.count
   }
@@ -141,16 +136,21 @@ pub fn Work.after(self, step: Step, place: Place) -> Work {
     else => false
   }
 
-  claim if @finding.named is not none and not is_replaced { result.finding == @finding }
-  claim result.round == if step is :next_round { @round + 1 } else { @round }
+  claim if @finding.named is not none and not is_replaced { work.finding == @finding }
+  claim work.round == if step is :next_round { @round + 1 } else { @round }
 
-  match step {
-    :move_curves(change) => Work { ..self, guess: @guess.after(change) }
-    :ask(whom) => {
-      asked = @asked.after(whom, place.village(round: @round))
-      if asked == @asked { return self }
-      Work { ..self, asked, interview_numbers: @interview_numbers.after_adding() }
+  // Only an Undo says that it kept something, and just when that's newer than what it cleared.
+  claim result.1 == match step {
+    :undo_start_over(cleared, replaceable) => Kept {
+      curves: @guess != replaceable,
+      interviews: @has_newer_interviews(cleared),
     }
+    else => Kept { curves: false, interviews: false }
+  }
+
+  changed = match step {
+    :move_curves(change) => Work { ..self, guess: @guess.after(change) }
+    :ask(whom) => @after_asking(whom, place.village(round: @round))
     :give_finding(named, seen, heard) => Work {
       ..self,
       finding: Finding(named, seen, heard, place.village(round: @round)),
@@ -161,23 +161,51 @@ pub fn Work.after(self, step: Step, place: Place) -> Work {
       finding_numbers: @finding_numbers.after_clearing(),
       interview_numbers: @interview_numbers.after_clearing(),
     }
-    :undo_start_over(cleared, replaceable) => {
-      var work = self
-      if @guess == replaceable { work.guess = cleared.guess }
-      if cleared.finding.is_given() and not @has_newer_finding(cleared) {
-        work.finding = cleared.finding
-        work.finding_numbers = @finding_numbers.after_restoring(cleared.finding_numbers)
-      }
-
-      if not cleared.asked.people.is_empty() and not @has_newer_interviews(cleared) {
-        work.asked = cleared.asked
-        work.interview_numbers = @interview_numbers.after_restoring(cleared.interview_numbers)
-      }
-
-      work
-    }
+    :undo_start_over(cleared, replaceable) => return @after_undo(cleared, replaceable)
     :next_round => Work { round: @round + 1 }
   }
+
+  (changed, Kept {})
+}
+
+fn Work.after_asking(self, whom: Whom, village: Village) -> Work {
+  asked = @asked.after(whom, village)
+  if asked == @asked { return self }
+  Work { ..self, asked, interview_numbers: @interview_numbers.after_adding() }
+}
+
+// The curves, the finding and the interviews each come back, unless those in place are newer.
+fn Work.after_undo(self, cleared: Work, replaceable: Theory) -> (Work, Kept) {
+  kept = Kept { curves: @guess != replaceable, interviews: @has_newer_interviews(cleared) }
+  var work = self
+  if not kept.curves { work.guess = cleared.guess }
+  if cleared.finding.is_given() and not @has_newer_finding(cleared) {
+    work.finding = cleared.finding
+    work.finding_numbers = @finding_numbers.after_restoring(cleared.finding_numbers)
+  }
+
+  if not cleared.asked.people.is_empty() and not kept.interviews {
+    work.asked = cleared.asked
+    work.interview_numbers = @interview_numbers.after_restoring(cleared.interview_numbers)
+  }
+
+  (work, kept)
+}
+
+// Whether this has a finding that was given after the one in `cleared`.
+fn Work.has_newer_finding(self, cleared: Work) -> Bool {
+  @finding.is_given() and @finding_numbers.is_newer_than(cleared.finding_numbers)
+}
+
+// Whether this has an interview that was held after those in `cleared`, or if there were none,
+// after it was cleared.
+fn Work.has_newer_interviews(self, cleared: Work) -> Bool {
+  claim result
+    == (@asked.people.size > 0
+      and (@interview_numbers.restored is none
+        or @interview_numbers.in_place() > cleared.interview_numbers.in_place()))
+
+  not @asked.people.is_empty() and @interview_numbers.is_newer_than(cleared.interview_numbers)
 }
 
 // A finding is marked against the suspects that the true incubation and spread would give.

@@ -8,7 +8,7 @@ test "any work reads back from storage as it was saved" (steps: Steps) {
   expect json.decode<Casebook>(json.encode(book)) == book
 }
 
-fn take_step(edit book: Casebook, step: Step) -> Work {
+fn take_step(edit book: Casebook, step: Step) -> Outcome {
   book.apply(:practice, book.work_on(:practice).round, step) else panic("it's this round")
 }
 
@@ -30,9 +30,9 @@ test "two fresh starts that are undone in either order leave the newest intervie
   (between, is_oldest_first) = (each(0, 1, 3), each(false, true))
   var book = Casebook()
   ask_neighbors(edit book, 2)
-  older = take_step(edit book, :start_over)
+  older = take_step(edit book, :start_over).before
   ask_neighbors(edit book, between)
-  newer = take_step(edit book, :start_over)
+  newer = take_step(edit book, :start_over).before
   for cleared in if is_oldest_first { [older, newer] } else { [newer, older] } {
     _ = take_step(edit book, :undo_start_over(cleared, first_guess))
   }
@@ -83,17 +83,17 @@ test "each Undo keeps the later work, and all of them leave the latest" (moves: 
         }
       }
       :start_over => {
-        toasts.push((take_step(edit book, :start_over), in_place, i + 1))
+        toasts.push((take_step(edit book, :start_over).before, in_place, i + 1))
         in_place = Model {}
       }
       :undo(choice) => {
         if toasts.is_empty() { continue }
         (cleared, was, cleared_at) = toasts.remove(Int(choice) % toasts.size)
-        before = take_step(edit book, :undo_start_over(cleared, first_guess))
+        kept = take_step(edit book, :undo_start_over(cleared, first_guess)).kept
 
         // If no interviews were cleared, the notice is for any that came after the fresh start.
         since = if was.interviews.at > 0 { was.interviews.at } else { cleared_at }
-        expect before.has_newer_interviews(cleared) == (in_place.interviews.at > since)
+        expect kept.interviews == (in_place.interviews.at > since)
         if was.finding.at > in_place.finding.at { in_place.finding = was.finding }
         if was.interviews.at > in_place.interviews.at { in_place.interviews = was.interviews }
       }
