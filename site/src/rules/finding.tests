@@ -8,7 +8,7 @@ fn mark_in_round(round: Int, gap: Curve, spread_rate: Int, count: Int) -> Mark {
   guess = Theory { ..village.truth, has_spread: true, gap, spread_rate }
   ranked = rank(village.tally(), guess, village.gatherings)
   named = ranked[..count].map(it => it.trial.gathering.day).reversed()
-  mark(named, village.fair_suspects().map(it => it.day), weigh(named, guess, village))
+  mark(named, village.supported().map(it => it.day), weigh(named, guess, village))
 }
 
 test "unresolved gatherings must all be named, and the lowest misfit among them counts" {

@@ -3,24 +3,24 @@ import ./fit { Fit, close_fit_limit }
 import ./ranking { rank }
 import ./tally { Tally }
 
-fn suspects(village: Village) -> List<Text> { village.fair_suspects().map(it => it.name) }
+fn supported_names(village: Village) -> List<Text> { village.supported().map(it => it.name) }
 
 test "each village's tally supports the lesson that it's meant to teach" {
-  expect suspects(alder_ford()) == ["Wedding"]
-  expect suspects(kiln_hill()) == ["Naming feast"]
-  expect suspects(reed_crossing()) == ["Cattle market"]
-  expect suspects(two_bridges()) == ["Bridge feast", "Saturday market"]
-  expect suspects(stony_field()) == [] and stony_field().source() is none
+  expect supported_names(alder_ford()) == ["Wedding"]
+  expect supported_names(kiln_hill()) == ["Naming feast"]
+  expect supported_names(reed_crossing()) == ["Cattle market"]
+  expect supported_names(two_bridges()) == ["Bridge feast", "Saturday market"]
+  expect supported_names(stony_field()) == [] and stony_field().source() is none
 }
 
 test "nothing fits Kiln Hill without household spread" {
   var village = kiln_hill()
   village.truth.has_spread = false
-  expect suspects(village) == []
+  expect supported_names(village) == []
 }
 
 test "Reed Crossing's source is missed if its missing days are taken for zeros" {
-  expect suspects(Village { ..reed_crossing(), skipped: [] }) == []
+  expect supported_names(Village { ..reed_crossing(), skipped: [] }) == []
 }
 
 test "gatherings are in order, on days of their own" (place: Place) {

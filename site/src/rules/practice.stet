@@ -27,8 +27,8 @@ pub fn practice_village(round: Int) -> Village {
 
 // Chance sometimes gives a tally that hides the true source, or that frames an innocent gathering.
 fn is_fair(village: Village) -> Bool {
-  suspects = village.fair_suspects()
-  if village.source() is some(source) { suspects.has(source) } else { suspects.is_empty() }
+  supported = village.supported()
+  if village.source() is some(source) { supported.has(source) } else { supported.is_empty() }
 }
 
 fn invent(round: Int, edit rng: Rng) -> Village {
@@ -86,7 +86,7 @@ fn what_happened(source: Gathering?, has_spread: Bool) -> Text {
 
 test "a practice village's tally never points away from the truth" (round: Int) {
   village = practice_village(round)
-  days = village.fair_suspects().map(gathering => gathering.day)
+  days = village.supported().map(gathering => gathering.day)
   exposure = village.truth.exposure
   expect if exposure.first == exposure.last { days.has(exposure.first) } else { days.is_empty() }
 }

@@ -5,21 +5,25 @@ import ./fit { Fit, close_fit_limit }
 import ./tally { Tally }
 import ./theory { Theory }
 
-// Fits within this many points are similar. Six points is a likelihood ratio of about 20 to 1.
+// Two gatherings are rivals if their fits are within this many points. Six points is a likelihood
+// ratio of about 20 to 1.
 pub const margin = 6
 
-// `too_early` counts the people who were already ill by the day of the gathering.
-pub data Trial { gathering: Gathering, misfit: Size, explained: Int, too_early: Int }
+// `already_ill` counts the people whose illness began on or before the day of the gathering.
+pub data Trial { gathering: Gathering, misfit: Size, explained: Int, already_ill: Int }
 
 pub type Standing = best | unresolved | less_likely | poor | explains_nothing
 
-// `similar` lists the other gatherings that can't be ranked above or below this one. If either of
+// `rivals` lists the other gatherings that can't be ranked above or below this one. If either of
 // the two explains nobody, they're only listed when one of them is a suspect.
-pub data Candidate { trial: Trial, standing: Standing, similar: List<Gathering> }
+pub data Candidate { trial: Trial, standing: Standing, rivals: List<Gathering> }
 
 // `tied` is a lone suspect that still has rivals, as when a gathering that explains nobody fits
 // about as well.
 pub type Verdict = nothing_fits | best(Gathering) | tied(Candidate) | several(List<Gathering>)
+
+// The claims spell these two standings out, so that a slip here can't change them too.
+fn Standing.is_suspect(self) -> Bool { self is :best | :unresolved }
 
 // What a ranking lets someone say about where the outbreak began.
 pub fn suspects(ranking: [Candidate]) -> List<Gathering> {
@@ -30,7 +34,7 @@ pub fn suspects(ranking: [Candidate]) -> List<Gathering> {
     }
   }
 
-  ranking.filter(it => it.standing is :best | :unresolved).map(it => it.trial.gathering)
+  ranking.filter(it => it.standing.is_suspect()).map(it => it.trial.gathering)
 }
 
 // What the ranking amounts to, for the sentence above it.
@@ -45,7 +49,7 @@ pub fn verdict(ranking: [Candidate]) -> Verdict {
     :several(gatherings) => gatherings == named and named.size > 1
   }
 
-  match ranking.filter(it => it.standing is :best | :unresolved) {
+  match ranking.filter(it => it.standing.is_suspect()) {
     [] => :nothing_fits
     [only] => if only.standing is :best { :best(only.trial.gathering) } else { :tied(only) }
     else => :several(suspects(ranking))
@@ -61,7 +65,7 @@ pub fn rank(tally: Tally, theory: Theory, gatherings: [Gathering]) -> List<Candi
   claim is_permutation(result.map(it => it.trial), trials)
   claim every i in 1..result.size { result[i - 1].trial.misfit <= result[i].trial.misfit }
 
-  claim every one in result { names_just_its_rivals(one.trial, one.similar, trials, limit) }
+  claim every one in result { names_just_its_rivals(one.trial, one.rivals, trials, limit) }
   claim every one in result { deserves(one.trial, one.standing, trials, limit) }
 
   // Nobody's feast is singled out unless it fits closely, and clearly beats every other.
@@ -80,7 +84,7 @@ pub fn rank(tally: Tally, theory: Theory, gatherings: [Gathering]) -> List<Candi
   claim every one in result {
     every other in trials {
       if one.standing is :best | :unresolved and are_rivals(one.trial, other) {
-        one.similar.has(other.gathering)
+        one.rivals.has(other.gathering)
       }
     }
   }
@@ -106,32 +110,32 @@ pub proof fn a_similar_fit_is_never_passed_over(
   }
 }
 
-// The claims use this in place of `are_similar`, so that a slip there can't change them too.
+// The claims use this in place of `is_rival_of`, so that a slip there can't change them too.
 spec fn are_rivals(one: Trial, other: Trial) -> Bool {
   one.gathering != other.gathering and -6 <= one.misfit - other.misfit <= 6
 }
 
-spec fn is_suspect(trial: Trial, trials: [Trial], limit: Int) -> Bool {
+spec fn deserves_suspicion(trial: Trial, trials: [Trial], limit: Int) -> Bool {
   deserves(trial, :best, trials, limit) or deserves(trial, :unresolved, trials, limit)
 }
 
 spec fn name_each_other(one: Trial, other: Trial, trials: [Trial], limit: Int) -> Bool {
   both_explain = one.explained != 0 and other.explained != 0
-  has_suspect = is_suspect(one, trials, limit) or is_suspect(other, trials, limit)
+  has_suspect = deserves_suspicion(one, trials, limit) or deserves_suspicion(other, trials, limit)
   are_rivals(one, other) and (both_explain or has_suspect)
 }
 
 spec fn names_just_its_rivals(
   trial: Trial,
-  similar: [Gathering],
+  rivals: [Gathering],
   trials: [Trial],
   limit: Int,
 ) -> Bool {
   names_all = every other in trials {
-    if name_each_other(trial, other, trials, limit) { similar.has(other.gathering) }
+    if name_each_other(trial, other, trials, limit) { rivals.has(other.gathering) }
   }
 
-  names_all and every named in similar {
+  names_all and every named in rivals {
     any other in trials {
       other.gathering == named and name_each_other(trial, other, trials, limit)
     }
@@ -155,7 +159,7 @@ spec fn casts_no_idle_doubt(ranking: [Candidate]) -> Bool {
 
   every one in ranking {
     every other in ranking {
-      if one.similar.has(other.trial.gathering)
+      if one.rivals.has(other.trial.gathering)
           and (one.trial.explained == 0 or other.trial.explained == 0) {
         one.standing is :best | :unresolved or other.standing is :best | :unresolved
       }
@@ -184,16 +188,16 @@ fn try_out(tally: Tally, theory: Theory, gathering: Gathering) -> Trial {
   spec tried = Fit(tally, Theory { ..theory, exposure: that_day })
   claim result.gathering == gathering and result.misfit == tried.misfit
   claim result.explained == tried.days.sum(fitted => fitted.explained())
-  claim result.too_early == tally.onsets.values().count(onset => onset <= gathering.day)
+  claim result.already_ill == tally.onsets.values().count(onset => onset <= gathering.day)
 
   // A gathering is never credited with more cases than began after it.
   claim result.explained <= tally.counts[gathering.day + 1..].sum(count => count.known_cases())
-  claim 0 <= result.explained <= tally.onsets.size - result.too_early
+  claim 0 <= result.explained <= tally.onsets.size - result.already_ill
 
   fit = Fit(tally, theory.exposed_on(gathering.day))
   proof explained_only_after(fit, tally, gathering.day, 0)
-  too_early = tally.ill_by(gathering.day)
-  Trial { gathering, misfit: fit.misfit, explained: fit.explained(), too_early }
+  already_ill = tally.ill_by(gathering.day)
+  Trial { gathering, misfit: fit.misfit, explained: fit.explained(), already_ill }
 }
 
 fn judge(trials: [Trial], limit: Size) -> List<Candidate> {
@@ -202,7 +206,7 @@ fn judge(trials: [Trial], limit: Size) -> List<Candidate> {
   }
 
   claim is_permutation(result.map(it => it.trial), trials)
-  claim every one in result { names_just_its_rivals(one.trial, one.similar, trials, limit) }
+  claim every one in result { names_just_its_rivals(one.trial, one.rivals, trials, limit) }
   claim every one in result { deserves(one.trial, one.standing, trials, limit) }
   claim lets_off_no_better_fit(result)
   claim casts_no_idle_doubt(result)
@@ -210,7 +214,7 @@ fn judge(trials: [Trial], limit: Size) -> List<Candidate> {
   trials.sorted_by(trial => trial.misfit).map(trial => Candidate {
     trial,
     standing: standing_of(trial, trials, limit),
-    similar: similar_to(trial, trials, limit),
+    rivals: rivals_to_name(trial, trials, limit),
   })
 }
 
@@ -224,32 +228,36 @@ fn standing_of(trial: Trial, trials: [Trial], limit: Size) -> Standing {
     return if trial.misfit <= limit { :less_likely } else { :poor }
   }
 
-  // A fit just past the limit stays in the running beside a similar one that's inside it.
-  has_close_rival = trials.any(other => are_similar(trial, other) and other.misfit <= limit)
+  // A fit just past the limit stays in the running beside a rival that's inside it.
+  has_close_rival = trials.any(other => trial.is_rival_of(other) and other.misfit <= limit)
   if trial.misfit > limit and not has_close_rival { return :poor }
-  if trials.any(other => are_similar(trial, other)) { :unresolved } else { :best }
+  if trials.any(other => trial.is_rival_of(other)) { :unresolved } else { :best }
 }
 
-fn similar_to(trial: Trial, trials: [Trial], limit: Size) -> List<Gathering> {
+fn rivals_to_name(trial: Trial, trials: [Trial], limit: Size) -> List<Gathering> {
   claim names_just_its_rivals(trial, result, trials, limit)
 
+  // To call a gathering that explains nobody unresolved sounds as if it might be the source, so
+  // that's only done where it casts doubt on a suspect.
   trials
-    .filter(other => are_similar(trial, other) and is_worth_saying(trial, other, trials, limit))
+    .filter(
+      other => trial.is_rival_of(other)
+        and both_explain_or_one_is_suspect(
+          standing_of(trial, trials, limit),
+          standing_of(other, trials, limit),
+        )
+    )
     .map(other => other.gathering)
 }
 
-// To call a gathering that explains nobody unresolved sounds as if it might be the source, so
-// that's only done where it casts doubt on a suspect.
-fn is_worth_saying(one: Trial, other: Trial, trials: [Trial], limit: Size) -> Bool {
-  match (standing_of(one, trials, limit), standing_of(other, trials, limit)) {
-    (:best | :unresolved, _) | (_, :best | :unresolved) => true
-    (:explains_nothing, _) | (_, :explains_nothing) => false
-    else => true
-  }
+fn both_explain_or_one_is_suspect(one: Standing, other: Standing) -> Bool {
+  (one != :explains_nothing and other != :explains_nothing)
+    or one.is_suspect()
+    or other.is_suspect()
 }
 
-fn are_similar(one: Trial, other: Trial) -> Bool {
-  one.gathering != other.gathering and (one.misfit - other.misfit).abs() <= margin
+fn Trial.is_rival_of(self, other: Trial) -> Bool {
+  @gathering != other.gathering and (@misfit - other.misfit).abs() <= margin
 }
 
 // Adds up a fit's promises for each day from `start`, by induction from the end of the calendar.

@@ -37,7 +37,8 @@ pub fn Village.source(self) -> Gathering? {
   @gatherings.first_where(gathering => Curve.on(gathering.day) == @truth.exposure)
 }
 
-// The gatherings that the tally points to, for someone who has the true incubation and spread.
-pub fn Village.fair_suspects(self) -> List<Gathering> {
+// The gatherings that the tally supports, which are the suspects under the true incubation and
+// spread.
+pub fn Village.supported(self) -> List<Gathering> {
   ranking.suspects(ranking.rank(@tally(), @truth, @gatherings))
 }

@@ -59,7 +59,7 @@ pub fn Casebook.mark_for(self, place: Place) -> Mark? {
 
   done = @work_on(place)
   days = try done.finding.named
-  supported = place.village(round: done.round).fair_suspects().map(gathering => gathering.day)
+  supported = place.village(round: done.round).supported().map(gathering => gathering.day)
   mark(days, supported, done.finding.misfits, backing: done.finding.backing)
 }
 

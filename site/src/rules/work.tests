@@ -64,7 +64,7 @@ test "each Undo keeps the later work, and all of them leave the latest" (moves: 
   for i, move in moves + List.filled_by(moves.size, at => Move.undo(u8.wrap(order >> at))) {
     match move {
       :give(is_sound) => {
-        named = if is_sound { village.fair_suspects().map(it => it.day) } else { [i] }
+        named = if is_sound { village.supported().map(it => it.day) } else { [i] }
         _ = take_step(edit book, :give_finding(named, village.truth, Asked()))
         in_place.finding = Given {
           at: i + 1,

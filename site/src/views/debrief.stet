@@ -97,7 +97,7 @@ view Debrief(mark: Mark, on.reconsider, on.close) {
     <dl>
       <div><dt>"You named"</dt><dd>{listed(@named)}</dd></div>
       if mark is not :fits_as_well(_) {
-        <div><dt>"The tally supports"</dt><dd>{listed(@village.fair_suspects())}</dd></div>
+        <div><dt>"The tally supports"</dt><dd>{listed(@village.supported())}</dd></div>
       }
     </dl>
     match mark {

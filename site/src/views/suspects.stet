@@ -38,7 +38,7 @@ view Sentence(...p) {
       </span>
       :tied(only) => <span>
         <b>"Unresolved."</b>
-        " {only.trial.gathering.name} fits about as well as {names_of(only.similar)}."
+        " {only.trial.gathering.name} fits about as well as {names_of(only.rivals)}."
       </span>
       :several(leaders) => <span>
         <b>"Unresolved."</b> " {names_of(leaders)} fit about equally well."
@@ -69,11 +69,11 @@ view Row(candidate: Candidate, total: Size) {
       </span>
       <span class="misfit">"misfit {@trial.misfit}"</span>
     </span>
-    if @trial.too_early > 0 {
-      <span class="hint early">"{@trial.too_early} already ill by that day"</span>
+    if @trial.already_ill > 0 {
+      <span class="hint early">"{@trial.already_ill} already ill by that day"</span>
     }
-    if not candidate.similar.is_empty() {
-      <span class="hint similar">"Unresolved against {names_of(candidate.similar)}"</span>
+    if not candidate.rivals.is_empty() {
+      <span class="hint similar">"Unresolved against {names_of(candidate.rivals)}"</span>
     }
   </button>
 }
