@@ -1,11 +1,11 @@
 // The reports that the tally was made from, and a button on each to ask its person.
 import fields
 import extra/data_table
-import widgets/list_keys
 import ../casebook
 import ../rules/calendar { Day, date_of }
 import ../rules/tally { Report }
 import ./interviews
+import ./roving_focus { move_focus }
 
 data Entry { line: Int, person: Text, day: Day, is_repeat: Bool }
 Entry is fields.Fields
@@ -36,14 +36,6 @@ pub view Notebook() {
   live lines = @table.page.map(row => row.record.line)
   live current = @lines.find_where(line => line == @focused_line) else 0
 
-  fn move_focus(event: KeyEvent) {
-    move = list_keys.move_for(event.key, :column) else return
-    if event.alt or event.meta { return }
-    event.prevent_default()
-    next = list_keys.item_after(move, @current, @lines.size, :stop, _ => true) else return
-    Window.focus("ask-{@lines[next]}")
-  }
-
   <section class="panel">
     <header><h2>"The notebook"</h2></header>
     <p class="hint summary">
@@ -64,7 +56,7 @@ pub view Notebook() {
             id="ask-{entry.line}"
             tabindex={if entry.line == @lines.get(@current) { 0 } else { -1 }}
             on.focus={@focused_line = entry.line}
-            on.keydown={move_focus(event)}
+            on.keydown={move_focus(event, :column, @current, @lines.size, at => "ask-{@lines[at]}")}
           />
           else => if entry.is_repeat {
             <span class="badge warning">"Repeat"</span>

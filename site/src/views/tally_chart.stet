@@ -1,8 +1,8 @@
 // The tally as a block for each person, with the expected cases drawn over it.
-import widgets/list_keys
 import ../rules/calendar { day_count, day_name }
 import ../rules/fit { DayFit, Fit }
 import ./paths { wave_path }
+import ./roving_focus { move_focus }
 
 const least_height = 10.0
 
@@ -14,14 +14,6 @@ pub view TallyChart(fit: Fit) {
   live tallest = fit.days.map(it => max(F64(it.count.known_cases()), it.expected())).max() else 0.0
   live height = max(@tallest * 1.12, least_height)
 
-  fn move_focus(event: KeyEvent) {
-    move = list_keys.move_for(event.key, :row) else return
-    if event.alt or event.meta { return }
-    event.prevent_default()
-    day = list_keys.item_after(move, @current, day_count, :stop, _ => true) else return
-    Window.focus("day-{day}")
-  }
-
   <div id="chart" class="chart">
     <ol class="days" aria-label="Cases by day">
       for fitted in fit.days {
@@ -31,7 +23,7 @@ pub view TallyChart(fit: Fit) {
           id="day-{fitted.day}"
           tabindex={if fitted.day == @current { 0 } else { -1 }}
           on.focus={@current = fitted.day}
-          on.keydown={move_focus(event)}
+          on.keydown={move_focus(event, :row, @current, day_count, day => "day-{day}")}
         />
       }
     </ol>
