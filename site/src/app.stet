@@ -69,6 +69,7 @@ view Masthead() {
 view Briefing() {
   live illness = casebook.village.illness
 
+  // The debrief's "Next village" scrolls to this id.
   <p id="story" class="story">{casebook.village.story}</p>
   <p class="clinic">
     <Icon name={icons.stethoscope}/>

@@ -1,14 +1,10 @@
 // The answers of the sick beside those of the well, under a sentence that says where they point.
-import fields
 import extra/data_table
 import ../casebook
 import ../rules/answers { Topic }
 import ../rules/calendar { day_name, joined }
 import ../rules/comparison { Group, Row, compare, fewest_answers }
 import ../rules/ranking { margin }
-
-data Line { at: Int }
-Line is fields.Fields
 
 const columns = [
   data_table.column("topic", "Asked about", has_data: false),
@@ -20,8 +16,11 @@ const columns = [
 pub view ComparisonPanel() {
   live rows = compare(casebook.village, casebook.asked)
   live lead = comparison.lead(@rows.map(row => row.score()))
-  live lines = List.filled_by(@rows.size, at => Line { at })
-  live table = data_table.table(@lines, line => "{line.at}", columns)
+
+  // A table's items have to be `fields.Fields`, which the rules' Row has no other need to be. Every
+  // cell is drawn here, so the table is only given the rows' positions.
+  live positions = List.filled_by(@rows.size, at => at)
+  live table = data_table.table(@positions, at => "{at}", columns)
 
   <section class="panel comparison">
     <header><h2>"The sick and the well"</h2></header>
@@ -40,7 +39,7 @@ pub view ComparisonPanel() {
       }
     </p>
     <data_table.Table table={@table} label="Answers of the sick and the well" class="rows">
-      view cell(line, field) { <Cell row={@rows[line.at]} field={field}/> }
+      view cell(at, field) { <Cell row={@rows[at]} field={field}/> }
     </data_table.Table>
     <p class="hint explanation">
       "Each bar is the share of yes among those who remember. "

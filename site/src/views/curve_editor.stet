@@ -27,6 +27,8 @@ pub view CurveEditor(part: Part, curve: Curve, on.change: Curve) {
     @drag = Drag { pointer: event.id, grip: grip else :whole, anchor, original: curve }
   }
 
+  // The rest of a double click that closed a dialog or a toast mustn't move the curve behind it. A
+  // mouse's press isn't known to be one until just after `begin`, so it's asked here.
   fn follow(event: PointerEvent) {
     held = @drag else return
     if held.pointer != event.id or double_click.is_stray { return }

@@ -102,14 +102,14 @@ view Debrief(mark: Mark, on.reconsider, on.close) {
     </dl>
     match mark {
       :settled(counts) => <Backing counts={counts}/>
-      :fits_as_well(misfits) => <Comparison misfits={misfits}>
+      :fits_as_well(misfits) => <BothMisfits misfits={misfits}>
         "Your finding fits about as well as the truth, or better, so counting cases can't settle "
         "it. Ask the sick and the well where they went and what they drank."
-      </Comparison>
+      </BothMisfits>
       :too_sure(some(misfits)) | :too_broad(some(misfits)) | :mistaken(some(misfits)) => {
-        <Comparison misfits={misfits}>
+        <BothMisfits misfits={misfits}>
           "You followed the ranking, but the true curves fit better by more than {margin} points."
-        </Comparison>
+        </BothMisfits>
       }
       else => {}
     }
@@ -135,7 +135,7 @@ view Backing(counts: Counts) {
   </p>
 }
 
-view Comparison(misfits: Misfits, children: view()) {
+view BothMisfits(misfits: Misfits, children: view()) {
   <dl>
     <div><dt>"Your finding's misfit"</dt><dd>"{misfits.named}"</dd></div>
     <div><dt>"The true curves' misfit"</dt><dd>"{misfits.truth}"</dd></div>

@@ -14,6 +14,7 @@ pub view TallyChart(fit: Fit) {
   live tallest = fit.days.map(it => max(F64(it.count.known_cases()), it.expected())).max() else 0.0
   live height = max(@tallest * 1.12, least_height)
 
+  // The debrief's "Show the true curves" scrolls to this id.
   <div id="chart" class="chart">
     <ol class="days" aria-label="Cases by day">
       for fitted in fit.days {
