@@ -54,6 +54,19 @@ h2 { font-family: var(--font-heading); letter-spacing: 0 }
 
 .hint { color: var(--muted-foreground); font-size: 0.82rem }
 
+/* What the ranking or the interviews amount to: green if they single one out, amber if unresolved. */
+.sentence { padding: 0.45rem 0.75rem; border-radius: 8px; background: var(--secondary); font-size: 0.9rem }
+.sentence.one { background: var(--success-soft); color: var(--success) }
+.sentence.several { background: var(--warning-soft); color: var(--warning) }
+
+/* A share of some people, which is the width of the <i>. Each view gives its bars their size. */
+.bar { display: flex; background: var(--accent) }
+.bar i { border-radius: inherit; background: var(--first-wave); transition: width 0.2s }
+
+@media (forced-colors: active) {
+  .bar { forced-color-adjust: none; outline: 1px solid CanvasText; background: Canvas }
+}
+
 /* The window's corner has the ranking's buttons, so toasts go beside that column. */
 @media (min-width: 64rem) {
   .toasts { --toasts-inset: auto max(25rem, 50vw - 19rem) 1rem auto }

@@ -1,9 +1,5 @@
 section { display: grid; grid-template-columns: minmax(0, 1fr); align-content: start; gap: 0.5rem }
 
-.lead { padding: 0.45rem 0.75rem; border-radius: 8px; background: var(--secondary); font-size: 0.9rem }
-.lead.one { background: var(--success-soft); color: var(--success) }
-.lead.several { background: var(--warning-soft); color: var(--warning) }
-
 .rows { width: 100%; margin: 0; padding: 0; font-size: 0.82rem }
 .rows :global(:is(td, th)) { height: auto; padding: 0.3rem 0.5rem }
 .rows :global(td.wrap) { width: 31% }
@@ -15,8 +11,7 @@ small { color: var(--muted-foreground); font-size: 0.74rem; font-weight: 400 }
 .said { grid-column: 1 / -1 }
 .said span { white-space: nowrap }
 .share { min-height: 1lh }
-.bar { display: flex; height: 7px; border-radius: 4px; background: var(--accent) }
-.bar i { border-radius: inherit; background: var(--first-wave); transition: width 0.2s }
+.bar { height: 7px; border-radius: 4px }
 .sick .bar i { background: var(--unexplained) }
 
 .explanation b { color: var(--foreground) }
@@ -24,8 +19,4 @@ small { color: var(--muted-foreground); font-size: 0.74rem; font-weight: 400 }
 @media (max-width: 40rem) {
   .rows :global(:is(td, th)) { padding: 0; font-size: 0.82rem }
   .rows :global(td.wrap) { width: auto }
-}
-
-@media (forced-colors: active) {
-  .bar { forced-color-adjust: none; outline: 1px solid CanvasText; background: Canvas }
 }

@@ -25,7 +25,7 @@ pub view ComparisonPanel() {
   <section class="panel comparison">
     <header><h2>"The sick and the well"</h2></header>
     <p
-      class="lead"
+      class="sentence lead"
       class.one={@lead is :points_to(_)}
       class.several={@lead is :unresolved(_)}
       role="status"

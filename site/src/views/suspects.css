@@ -1,16 +1,6 @@
 section { display: flex; flex-direction: column; gap: 0.5rem }
 
-.verdict, .repeated {
-  align-content: center;
-  min-height: 3.6rem;
-  padding: 0.45rem 0.75rem;
-  border-radius: 8px;
-  background: var(--secondary);
-  font-size: 0.9rem;
-}
-
-.one { background: var(--success-soft); color: var(--success) }
-.several { background: var(--warning-soft); color: var(--warning) }
+.sentence { align-content: center; min-height: 3.6rem }
 
 /* There's room for three lines, so that a new sentence doesn't move a curve that's being dragged. */
 .repeated { min-height: 3.75rem; margin-bottom: 0.4rem; padding-block: 0.3rem; font-size: 0.82rem; line-height: 1rem }
@@ -37,12 +27,9 @@ section { display: flex; flex-direction: column; gap: 0.5rem }
 .early, .similar { display: block }
 .candidate:has(.warning) .similar { color: var(--warning) }
 
-.bar { display: flex; height: 5px; margin-block: 0.25rem; border-radius: 3px; background: var(--accent) }
-.bar i { border-radius: inherit; background: var(--first-wave); transition: width 0.2s }
+.bar { height: 5px; margin-block: 0.25rem; border-radius: 3px }
 
 @media (forced-colors: active) {
-  .bar { forced-color-adjust: none; outline: 1px solid CanvasText; background: Canvas }
-
   /* The look would fill this with the highlight, which the bar and the badge don't stand out from. */
   .candidate[aria-pressed="true"] {
     forced-color-adjust: auto;

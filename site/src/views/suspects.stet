@@ -30,7 +30,12 @@ pub view RepeatedVerdict() { <Sentence class="repeated"/> }
 view Sentence(...p) {
   live verdict = ranking.verdict(casebook.candidates)
 
-  <p class.one={@verdict is :best(_)} class.several={@verdict is :tied(_) | :several(_)} ...>
+  <p
+    class="sentence"
+    class.one={@verdict is :best(_)}
+    class.several={@verdict is :tied(_) | :several(_)}
+    ...
+  >
     match @verdict {
       :nothing_fits => <span><b>"No gathering fits"</b> " with this incubation and spread."</span>
       :best(only) => <span>
