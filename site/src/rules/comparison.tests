@@ -114,7 +114,7 @@ test "asking in the opposite order gives the same rows" {
   expect compare(village, backward) == compare(village, the_usual_30(village))
 }
 
-// This is README.md's example.
+// README.md gives this round as a limit of the interviews.
 test "chance can point to an innocent gathering" {
   village = Place.practice.village(round: 735)
   var asked = Asked()
